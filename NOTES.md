@@ -1,0 +1,29 @@
+# Notes
+
+## Open questions about the spec
+- **Which samples count at a split?** Here, those that reach it on their way down the tree, since
+  only they can change a prediction. Counting every row of the CSV at every split would leave far
+  fewer splits with room for a half float.
+- **What is full precision?** Here, 64 bits, for thresholds and samples alike. The spec's "shrinks
+  by half" suggests 32, but reading a 64-bit model that way would itself move samples silently. A
+  32-bit model should be written out with each number's exact 64-bit value.
+- **What about missing values?** The spec gives them no side, so an empty or NaN cell in a feature's
+  column is refused.
+- **What about a leaf too large for a half float?** Rounding would make it infinite, so it's
+  reported and keeps its full precision, as a split does.
+
+## Rules that must always hold
+1. No training sample changes sides at any split.
+2. A half-float threshold lies between the two sides' values, and no other one there is nearer to
+   the original.
+3. A split keeps its full-precision threshold only if no half float fits, and then I'm told.
+4. The binary file reads back as the same trees, features and bits, and a damaged one is refused.
+5. The report says how far my predictions really moved.
+6. An export never harms my inputs, and never leaves half a file.
+
+## Other rules
+- A threshold may equal the largest value that goes left, but not the smallest that goes right.
+- A side that no sample takes sets no limit on the threshold.
+- Of two half floats that fit and are equally near, the one whose last bit is 0 is chosen. Leaves
+  round the same way.
+- An infinity is never chosen as a threshold.
