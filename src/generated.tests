@@ -1,0 +1,44 @@
+// Builds valid models from the plain values that a test generates.
+
+import half { F16 }
+import ./halves
+import ./models { Full, Model, Node, Number, Tree }
+
+pub const feature_names: List<Text> = ["age", "# of rooms", "income_<=50K"]
+
+pub type Feature = Int where 0 <= it < 3
+
+// A node, which is a leaf if it has no feature.
+pub data Sketch<T> { feature: Feature?, number: T }
+
+// Begins a new tree whenever one is complete, and completes the last with leaves.
+pub fn model<T>(sketches: [Sketch<T>], to_number: fn(T) -> Number) -> Model {
+  var trees = List<Tree>(), nodes = List<Node>(), missing = 1
+  for sketch in sketches {
+    number = to_number(sketch.number)
+    nodes.push(
+      if sketch.feature is some(feature) { :split(feature, number) } else { :leaf(number) }
+    )
+    missing += if sketch.feature is none { -1 } else { 1 }
+    if missing == 0 {
+      trees.push(Tree { nodes: replace(edit nodes, []) })
+      missing = 1
+    }
+  }
+
+  for i in 0..missing { nodes.push(:leaf(:full(Full(0.1 * F64(i + 1))))) }
+  trees.push(Tree { nodes })
+  Model { features: feature_names, base: Full(0.5), trees }
+}
+
+pub type Bits = short(u16) | long(u64)
+
+// Clears the exponent's top bit in an infinity or a NaN, since no valid model has one.
+pub fn finite(pattern: Bits) -> Number {
+  match pattern {
+    :short(bits) if halves.is_finite(F16.from_bits(bits)) => :half(F16.from_bits(bits))
+    :short(bits) => :half(F16.from_bits(bits & 0xbfff))
+    :long(bits) if F64.from_bits(bits).is_finite() => :full(Full { bits })
+    :long(bits) => :full(Full { bits: bits & ~(u64(1) << 62) })
+  }
+}
