@@ -1,0 +1,320 @@
+// The compact model file. README.md gives its layout.
+//
+// Each part has a spec function that gives its bytes. Its writer claims to append those, and its
+// reader claims that if they come next, it returns the same value and moves past them.
+
+must only panic explicitly
+
+import crc
+import cursor
+import half { F16 }
+import leb128
+import ./models { Full, Model, Node, Number, Tree }
+
+// The last byte is the format's version.
+const signature: [u8] = "HTR\u{1}"
+const checksum_size = 4
+
+pub table Damage | message: Str {
+  not_a_model    | "this isn't a compact model, or is from another version"
+  bad_checksum   | "the file is damaged: its checksum is wrong"
+  bad_layout     | "the file is damaged: its contents don't follow the layout"
+  bad_model      | "the file is damaged: its model isn't valid"
+}
+
+Damage is Shown {
+  fn text(self) -> Text { @message }
+}
+
+pub fn encode(model: Model) -> List<u8> {
+  claim is_sealed(result, model_bytes(model))
+
+  var body = List<u8>()
+  put_model(edit body, model)
+  seal(body)
+}
+
+pub fn decode(file: [u8]) -> Model fails Damage {
+  claim if succeeds { result.is_valid() }
+  claim every model: Model {
+    if model.is_valid() and is_sealed(file, model_bytes(model)) { succeeds and result == model }
+  }
+
+  var input = cursor.new(unseal(file))
+  model = read_model(edit input) catch _ { fail :bad_layout }
+  if not input.is_at_end() { fail :bad_layout }
+  if not model.is_valid() { fail :bad_model }
+  model
+}
+
+// Reading the file back gives the same trees, features and bits.
+pub proof fn reads_back(model: Model) {
+  require model.is_valid()
+  claim decode(encode(model)) == model
+}
+
+// ## The signature and the checksum
+
+spec fn is_sealed(file: [u8], body: [u8]) -> Bool {
+  file.size == signature.size + body.size + checksum_size
+    and file[..signature.size] == signature
+    and file[signature.size..file.size - checksum_size] == body
+    and file.load_le32(file.size - checksum_size)
+      == crc.crc32_of(0, file[..file.size - checksum_size])
+}
+
+fn seal(body: [u8]) -> List<u8> {
+  claim is_sealed(result, body)
+
+  var file = copy signature
+  file.extend(body)
+  file.put_le32(crc.crc32(0, file))
+  file
+}
+
+fn unseal(file: [u8]) -> [u8] fails Damage {
+  claim every body: List<u8> {
+    if is_sealed(file, body) { succeeds and result == body }
+  }
+
+  if not file.starts_with(signature) { fail :not_a_model }
+  end = file.size - checksum_size
+  if end < signature.size { fail :bad_checksum }
+  if file.load_le32(end) != crc.crc32(0, file[..end]) { fail :bad_checksum }
+  file[signature.size..end]
+}
+
+// ## The model
+
+spec fn model_bytes(model: Model) -> List<u8> {
+  full_bytes(model.base) + names_bytes(model.features) + trees_bytes(model.trees)
+}
+
+fn put_model(edit out: List<u8>, model: Model) {
+  claim out == old out + model_bytes(model)
+
+  put_full(edit out, model.base)
+  put_names(edit out, model.features)
+  put_trees(edit out, model.trees)
+}
+
+fn read_model(edit input: cursor.Cursor) -> Model {
+  claim every model: Model {
+    if (old input.rest).starts_with(model_bytes(model)) {
+      succeeds and result == model and old input.rest == model_bytes(model) + input.rest
+    }
+  }
+
+  base = read_full(edit input)
+  features = read_names(edit input)
+  Model { features, base, trees: read_trees(edit input) }
+}
+
+// ## The features' names
+
+spec fn names_bytes(names: [Text]) -> List<u8> {
+  leb128.encoding(names.size) + names.flat_map(name_bytes)
+}
+
+fn put_names(edit out: List<u8>, names: [Text]) {
+  claim out == old out + names_bytes(names)
+
+  leb128.put(edit out, u64(names.size))
+  for i, name in names {
+    invariant out == old out + leb128.encoding(names.size) + names[..i].flat_map(name_bytes)
+
+    cursor.put_length_prefixed(edit out, name.bytes)
+  }
+}
+
+fn read_names(edit input: cursor.Cursor) -> List<Text> {
+  claim every names: List<Text> {
+    if (old input.rest).starts_with(names_bytes(names)) {
+      succeeds and result == names and old input.rest == names_bytes(names) + input.rest
+    }
+  }
+
+  count = input.varint_size()
+  var found = List<Text>()
+  for i in 0..count {
+    invariant every names: List<Text> {
+      if (old input.rest).starts_with(names_bytes(names)) {
+        count == names.size
+          and found == names[..i]
+          and old input.rest == leb128.encoding(count) + found.flat_map(name_bytes) + input.rest
+      }
+    }
+
+    found.push(read_name(edit input))
+  }
+
+  found
+}
+
+spec fn name_bytes(name: Text) -> List<u8> { leb128.encoding(name.size) + name.bytes }
+
+fn read_name(edit input: cursor.Cursor) -> Text {
+  claim every name: Text {
+    if (old input.rest).starts_with(name_bytes(name)) {
+      succeeds and result == name and old input.rest == name_bytes(name) + input.rest
+    }
+  }
+
+  copy (input.length_prefixed().utf8() else fail Damage.bad_layout)
+}
+
+// ## The trees
+
+spec fn trees_bytes(trees: [Tree]) -> List<u8> {
+  leb128.encoding(trees.size) + trees.flat_map(tree_bytes)
+}
+
+fn put_trees(edit out: List<u8>, trees: [Tree]) {
+  claim out == old out + trees_bytes(trees)
+
+  leb128.put(edit out, u64(trees.size))
+  for i, tree in trees {
+    invariant out == old out + leb128.encoding(trees.size) + trees[..i].flat_map(tree_bytes)
+
+    put_tree(edit out, tree)
+  }
+}
+
+fn read_trees(edit input: cursor.Cursor) -> List<Tree> {
+  claim every trees: List<Tree> {
+    if (old input.rest).starts_with(trees_bytes(trees)) {
+      succeeds and result == trees and old input.rest == trees_bytes(trees) + input.rest
+    }
+  }
+
+  count = input.varint_size()
+  var found = List<Tree>()
+  for i in 0..count {
+    invariant every trees: List<Tree> {
+      if (old input.rest).starts_with(trees_bytes(trees)) {
+        count == trees.size
+          and found == trees[..i]
+          and old input.rest == leb128.encoding(count) + found.flat_map(tree_bytes) + input.rest
+      }
+    }
+
+    found.push(read_tree(edit input))
+  }
+
+  found
+}
+
+spec fn tree_bytes(tree: Tree) -> List<u8> {
+  leb128.encoding(tree.nodes.size) + tree.nodes.flat_map(node_bytes)
+}
+
+fn put_tree(edit out: List<u8>, tree: Tree) {
+  claim out == old out + tree_bytes(tree)
+
+  leb128.put(edit out, u64(tree.nodes.size))
+  for i, node in tree.nodes {
+    invariant out
+      == old out + leb128.encoding(tree.nodes.size) + tree.nodes[..i].flat_map(node_bytes)
+
+    put_node(edit out, node)
+  }
+}
+
+fn read_tree(edit input: cursor.Cursor) -> Tree {
+  claim every tree: Tree {
+    if (old input.rest).starts_with(tree_bytes(tree)) {
+      succeeds and result == tree and old input.rest == tree_bytes(tree) + input.rest
+    }
+  }
+
+  count = input.varint_size()
+  var nodes = List<Node>()
+  for i in 0..count {
+    invariant every tree: Tree {
+      if (old input.rest).starts_with(tree_bytes(tree)) {
+        count == tree.nodes.size
+          and nodes == tree.nodes[..i]
+          and old input.rest == leb128.encoding(count) + nodes.flat_map(node_bytes) + input.rest
+      }
+    }
+
+    nodes.push(read_node(edit input))
+  }
+
+  Tree { nodes }
+}
+
+// ## A node
+
+// The lowest bit is set for a full-precision number. The rest is 0 for a leaf, and for a split is
+// one more than its feature's index.
+fn tag_of(node: Node) -> u64 {
+  kind = match node {
+    :leaf(_) => 0
+    :split(feature, _) => feature + 1
+  }
+
+  u64(2 * kind + if node.number() is :full(_) { 1 } else { 0 })
+}
+
+spec fn node_bytes(node: Node) -> List<u8> {
+  leb128.encoding(Int(tag_of(node))) + number_bytes(node.number())
+}
+
+fn put_node(edit out: List<u8>, node: Node) {
+  claim out == old out + node_bytes(node)
+
+  leb128.put(edit out, tag_of(node))
+  match node.number() {
+    :half(half) => out.put_le16(half.bits())
+    :full(full) => put_full(edit out, full)
+  }
+}
+
+fn read_node(edit input: cursor.Cursor) -> Node {
+  claim every node: Node {
+    if (old input.rest).starts_with(node_bytes(node)) {
+      succeeds and result == node and old input.rest == node_bytes(node) + input.rest
+    }
+  }
+
+  tag = input.varint()
+  number = read_number(edit input, is_full: tag % 2 == 1)
+  if tag < 2 { return :leaf(number) }
+  :split(Size.of(Int(tag / 2) - 1) else fail Damage.bad_layout, number)
+}
+
+spec fn number_bytes(number: Number) -> List<u8> {
+  match number {
+    :half(half) => half.bits().le_bytes()
+    :full(full) => full_bytes(full)
+  }
+}
+
+fn read_number(edit input: cursor.Cursor, is_full: Bool) -> Number {
+  claim every number: Number {
+    if (number is :full(_)) == is_full and (old input.rest).starts_with(number_bytes(number)) {
+      succeeds and result == number and old input.rest == number_bytes(number) + input.rest
+    }
+  }
+
+  if is_full { :full(read_full(edit input)) } else { :half(F16.from_bits(input.le16())) }
+}
+
+spec fn full_bytes(full: Full) -> List<u8> { full.bits.le_bytes() }
+
+fn put_full(edit out: List<u8>, full: Full) {
+  claim out == old out + full_bytes(full)
+
+  out.put_le64(full.bits)
+}
+
+fn read_full(edit input: cursor.Cursor) -> Full {
+  claim every full: Full {
+    if (old input.rest).starts_with(full_bytes(full)) {
+      succeeds and result == full and old input.rest == full_bytes(full) + input.rest
+    }
+  }
+
+  Full { bits: input.le64() }
+}
