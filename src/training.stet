@@ -1,0 +1,111 @@
+// Reads the training samples from CSV, on all cores.
+
+import csv
+import parallel
+import csv/split
+
+// Consecutive samples. Each has a finite value for every feature, in the model's order.
+pub data Block { count: Size = 0, values: List<F64> = [] }
+
+pub data Samples { width: Size, blocks: List<Block> }
+
+pub type Problem =
+  | syntax(csv.ErrorKind)
+  | missing_column(Text)
+  | repeated_column(Text)
+  | wrong_cell_count(found: Size, expected: Size)
+  | bad_number(column: Text)
+  | no_samples
+
+pub data Error { line: Int, problem: Problem }
+
+Error is Shown {
+  fn text(self) -> Text {
+    message = match @problem {
+      :syntax(kind) => "{kind.message()}"
+      :missing_column(name) => "no column is named '{name}'"
+      :repeated_column(name) => "more than one column is named '{name}'"
+      :wrong_cell_count(found, expected) =>
+        "expected {expected.with_noun("cell", "cells")}, but found {found}"
+      :bad_number(column) => "expected a finite number for '{column}'"
+      :no_samples => "there are no samples"
+    }
+
+    "line {@line}: {message}"
+  }
+}
+
+// The default size lets a block stay in a core's cache while every tree reads it.
+pub fn parse(text: Str, features: [Text], block_bytes: Size = 256 * 1024) -> Samples fails Error {
+  require block_bytes > 0
+
+  // The first block starts right at the header, so no other block can be the one that has it.
+  start =
+    text.skip(if text.starts_with(byte_order_mark) { byte_order_mark.size } else { 0 }, line_ends)
+  layout = read_header(text[start..], features) catch e { fail e.after(text[..start]) }
+  var bounds: List<Int> = [start]
+  for offset in split.split_offsets(text.bytes[start..], block_bytes) {
+    bounds.push(start + offset)
+  }
+
+  bounds.push(text.size)
+
+  blocks = parallel.filled_by(bounds.size - 1, index => {
+    rows = text[bounds[index]..bounds[index + 1]]
+    layout.read_block(rows, has_header: index == 0) catch e { fail e.after(text[..bounds[index]]) }
+  })
+
+  if blocks.all(block => block.count == 0) { fail Error { line: 1, problem: :no_samples } }
+  Samples { width: features.size, blocks }
+}
+
+const byte_order_mark = "\u{feff}"
+const line_ends = ascii_set("\r\n")
+
+// Turns a line within a part of the text into a line of the whole.
+fn Error.after(self, skipped: Str) -> Error { Error { ..self, line: @line + skipped.count("\n") } }
+
+// The header's names, and the column in which each feature is found.
+type Layout { names: List<Text>, feature_columns: List<Size> }
+
+fn read_header(text: Str, features: [Text]) -> Layout fails Error {
+  var reader = csv.reader(text, ',')
+  if not next_row(edit reader) { fail Error { line: 1, problem: :no_samples } }
+  names = reader.row.map(name => copy name.trim())
+  var columns_by_name = Map<Text, List<Size>>()
+  for column, name in names { columns_by_name.get_or_insert(name, []).push(column) }
+
+  var feature_columns = List<Size>()
+  for name in features {
+    columns = columns_by_name.get(name) else fail Error { line: 1, problem: :missing_column(name) }
+    [column] = columns else fail Error { line: 1, problem: :repeated_column(name) }
+    feature_columns.push(column)
+  }
+
+  Layout { names, feature_columns }
+}
+
+fn Layout.read_block(self, text: Str, has_header: Bool) -> Block fails Error {
+  var reader = csv.reader(text, ','), block = Block {}
+  if has_header { _ = next_row(edit reader) }
+  while next_row(edit reader) {
+    if reader.row.size != @names.size {
+      fail Error { line: reader.line, problem: :wrong_cell_count(reader.row.size, @names.size) }
+    }
+
+    for column in @feature_columns {
+      value = reader.row[column].trim().to_float()
+        else fail Error { line: reader.line, problem: :bad_number(@names[column]) }
+
+      block.values.push(value)
+    }
+
+    block.count += 1
+  }
+
+  block
+}
+
+fn next_row(edit reader: csv.Reader) -> Bool fails Error {
+  reader.next() catch e { fail Error { line: e.line, problem: :syntax(e.kind) } }
+}
