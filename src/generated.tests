@@ -3,6 +3,7 @@
 import half { F16 }
 import ./halves
 import ./models { Full, Model, Node, Number, Tree }
+import ./training { Block, Samples }
 
 pub const feature_names: List<Text> = ["age", "# of rooms", "income_<=50K"]
 
@@ -41,4 +42,29 @@ pub fn finite(pattern: Bits) -> Number {
     :long(bits) if F64.from_bits(bits).is_finite() => :full(Full { bits })
     :long(bits) => :full(Full { bits: bits & ~(u64(1) << 62) })
   }
+}
+
+// A few values, so that thresholds and samples often tie or have no half float between them. They
+// crowd around zero, a change of exponent and the ends of the half floats' range.
+pub data Crowded { center: Int where 0 <= it < 5, offset: Int where -6 <= it <= 6 }
+
+pub fn Crowded.value(self) -> F64 {
+  (center, step) =
+    [(2048.0, 0.5), (0.0, 2e-8), (-0.1, 2e-5), (65_504.0, 8.0), (-65_504.0, 8.0)][@center]
+  center + F64(@offset) * step
+}
+
+pub fn Crowded.number(self) -> Number { :full(Full(@value())) }
+
+pub fn rows(cells: [[Crowded; 3]]) -> List<[F64; 3]> {
+  cells.map(row => [row[0].value(), row[1].value(), row[2].value()])
+}
+
+pub fn samples(values: [[F64; 3]], block_size: Size) -> Samples {
+  var blocks = List<Block>()
+  for chunk in values.chunks(block_size) {
+    blocks.push(Block { count: chunk.size, values: chunk.flat_map(row => copy row[..]) })
+  }
+
+  Samples { width: 3, blocks: blocks + [Block {}] }
 }

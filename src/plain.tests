@@ -1,0 +1,42 @@
+// Slow and obvious versions, written from the spec, that the tests compare the program with.
+
+import ./models { Model, Node }
+
+// The indexes of the nodes that the sample visits, from the root to a leaf.
+pub fn path(nodes: [Node], sample: [F64]) -> List<Int> {
+  var visited: List<Int> = [0], at = 0
+  while nodes[at] is :split(feature, threshold) {
+    at = if sample[feature] <= threshold.value() { at + 1 } else { subtree_end(nodes, at + 1) }
+    visited.push(at)
+  }
+
+  visited
+}
+
+fn subtree_end(nodes: [Node], root: Int) -> Int {
+  if nodes[root] is :leaf(_) { root + 1 } else { subtree_end(nodes, subtree_end(nodes, root + 1)) }
+}
+
+pub fn predict(model: Model, sample: [F64]) -> F64 {
+  var total = model.base.value()
+  for tree in model.trees {
+    visited = path(tree.nodes, sample)
+    total += tree.nodes[visited[visited.size - 1]].number().value()
+  }
+
+  total
+}
+
+// Of the samples that reach a split, the largest value that goes left and the smallest that goes
+// right.
+pub fn sides(nodes: [Node], at: Int, samples: [[F64; 3]]) -> (F64, F64) {
+  :split(feature, threshold) = nodes[at] else panic("only a split has sides")
+  var left = -F64.infinity(), right = F64.infinity()
+  for sample in samples {
+    if not path(nodes, sample).has(at) { continue }
+    value = sample[feature]
+    if value <= threshold.value() { left = max(left, value) } else { right = min(right, value) }
+  }
+
+  (left, right)
+}

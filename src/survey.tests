@@ -1,0 +1,68 @@
+import random
+import ./generated { Crowded, Sketch }
+import ./models { Full }
+import ./plain
+import ./text_format
+
+test "only the samples that reach a split narrow its gap" {
+  model = text_format.parse("""
+    feature a
+    feature b
+    base 100
+    tree
+      split a <= 5
+        split b <= 20
+          leaf 1
+          leaf 2
+        split b <= 50
+          leaf 3
+          leaf 4
+    """)
+  block = Block { count: 4, values: [5.0, 10.0, 1.0, 30.0, 7.0, 19.0, 9.0, 21.0] }
+  survey = run(model, Samples { width: 2, blocks: [block] })
+  expect survey.predictions == [101.0, 102.0, 103.0, 103.0]
+  expect survey.gaps[0][0] == Gap { left: 5.0, right: 7.0 }
+  expect survey.gaps[0][1] == Gap { left: 10.0, right: 30.0 }
+  expect survey.gaps[0][4] == Gap { left: 21.0 }
+}
+
+test "a model with no features predicts a constant" {
+  model = text_format.parse("tree\nleaf 2")
+  expect run(model, Samples { width: 0, blocks: [Block { count: 2 }] }).predictions == [2.0, 2.0]
+}
+
+fn expect_plain_answers(model: Model, rows: [[F64; 3]], block_size: Size) {
+  survey = run(model, generated.samples(rows, block_size))
+  expect survey.predictions == rows.map(row => plain.predict(model, row))
+  for index, tree in model.trees {
+    for at, node in tree.nodes {
+      gap = survey.gaps[index][at]
+      if node is :split(_, _) {
+        expect (gap.left, gap.right) == plain.sides(tree.nodes, at, rows)
+      }
+    }
+  }
+}
+
+type BlockSize = Int where 1 <= it <= 20
+
+test "matches the plain version" (
+  sketches: List<Sketch<Crowded>>,
+  cells: List<[Crowded; 3]>,
+  block_size: BlockSize,
+) {
+  model = generated.model(sketches, Crowded.number)
+  expect_plain_answers(model, generated.rows(cells), block_size)
+}
+
+// Generated lists are too short to give each part of the work several blocks.
+test "matches the plain version on many blocks" {
+  var rng = random.new(each(1, 2, 3))
+  sketches = List.filled_by(60, _ => Sketch {
+    feature: generated.Feature.of(rng.below(6)),
+    number: rng.float(),
+  })
+
+  rows = List.filled_by(700, _ => [rng.float(), rng.float(), rng.float()])
+  expect_plain_answers(generated.model(sketches, x => :full(Full(x))), rows, 19)
+}
