@@ -40,3 +40,30 @@ pub fn sides(nodes: [Node], at: Int, samples: [[F64; 3]]) -> (F64, F64) {
 
   (left, right)
 }
+
+// Every finite half float's value, with the even bit patterns first.
+const half_values: List<F64> = list_half_values()
+
+fn list_half_values() -> List<F64> {
+  var values = List<F64>()
+  for parity in 0..2 {
+    for bits in parity..0x7c00 by 2 {
+      value = F64(F32.from_half_bits(u16(bits)))
+      values.extend([value, -value])
+    }
+  }
+
+  values
+}
+
+// Tries every half float from `left` up to, but not including, `right`.
+pub fn nearest_half(target: F64, left: F64, right: F64) -> F64? {
+  var best: F64? = none
+  for value in half_values {
+    if value < left or value >= right { continue }
+    if best is some(found) and (found - target).abs() <= (value - target).abs() { continue }
+    best = value
+  }
+
+  best
+}
