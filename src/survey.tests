@@ -3,6 +3,7 @@ import ./generated { Crowded, Sketch }
 import ./models { Full }
 import ./plain
 import ./text_format
+import ./training { Block }
 
 test "only the samples that reach a split narrow its gap" {
   model = text_format.parse("""
@@ -65,4 +66,12 @@ test "matches the plain version on many blocks" {
 
   rows = List.filled_by(700, _ => [rng.float(), rng.float(), rng.float()])
   expect_plain_answers(generated.model(sketches, x => :full(Full(x))), rows, 19)
+}
+
+test "0 and -0 are the same value" {
+  model = text_format.parse("feature a\ntree\nsplit a <= {each("0", "-0")}\nleaf 1\nleaf 2")
+  block = Block { count: 3, values: [0.0, -0.0, 5e-324] }
+  survey = run(model, Samples { width: 1, blocks: [block] })
+  expect survey.predictions == [1.0, 1.0, 2.0]
+  expect survey.gaps[0][0] == Gap { left: 0.0, right: 5e-324 }
 }
