@@ -1,6 +1,5 @@
 // Runs every sample through every tree, to find each split's gap and each sample's prediction.
 
-import hint
 import parallel
 import ./models { Model, Tree }
 import ./rounding { Gap }
@@ -135,10 +134,7 @@ fn descend(edit steps: [Step], depth: Int, keys: [u64], starts: [Size; lanes]) -
       place = places[lane]
       edit step = steps[place]
       key = keys[starts[lane] + step.feature]
-      if key -% step.first_inside < step.inside_count {
-        hint.cold_path()
-        step.narrow(key)
-      }
+      if key -% step.first_inside < step.inside_count { step.narrow(key) }
 
       places[lane] = step.next[Int(key > step.threshold)]
       moved |= places[lane] ^ place
