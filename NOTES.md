@@ -27,3 +27,9 @@
 - Of two half floats that fit and are equally near, the one whose last bit is 0 is chosen. Leaves
   round the same way.
 - An infinity is never chosen as a threshold.
+- A model with no trees, a CSV with no samples, and a prediction that overflows 64 bits are refused.
+- A feature's name can't hold a control character or ` <= `, or end in ` <=`.
+- In the CSV, blank lines and the spaces around a name or a number are ignored.
+- An export replaces an existing output file, unless that's one of its inputs. The report is printed
+  after the file is saved.
+- `show` stops indenting at 32 levels.
