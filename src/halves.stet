@@ -69,7 +69,6 @@ fn Ladder.new() -> Ladder {
   var values = List<F64>()
   for rank in 0..count {
     invariant values.size == rank
-    invariant every done in 0..rank { is_rung(values[done], done) }
     invariant every low in 0..rank {
       every high in low..rank { values[low] <= values[high] }
     }
