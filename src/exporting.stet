@@ -55,6 +55,15 @@ fn round_node(node: Node, gap: Gap) -> Node {
     }
   }
 
+  // A half-float threshold is in the gap, and no other one there is nearer to the original.
+  claim if node is :split(_, before) and result is :split(_, :half(chosen)) {
+    gap.left <= halves.value(chosen) < gap.right and every other: F16 {
+      if halves.is_finite(other) and gap.left <= halves.value(other) < gap.right {
+        rounding.is_as_near(halves.value(chosen), halves.value(other), before.value())
+      }
+    }
+  }
+
   // A threshold stays at full precision only if no half float fits, and then keeps every bit.
   claim if result is :split(_, :full(_)) {
     result == node and every other: F16 {
