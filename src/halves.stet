@@ -39,6 +39,14 @@ pub fn neighbors(x: F64) -> Neighbors {
   ladder.neighbors(x)
 }
 
+pub proof fn values_are_finite() {
+  claim every half: F16 {
+    if is_finite(half) { value(half).is_finite() }
+  }
+
+  prove neighbors(0.0).are_around(0.0)
+}
+
 fn at_rank(rank: Rank) -> F16 {
   claim is_finite(result)
 

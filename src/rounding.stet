@@ -60,10 +60,33 @@ pub fn round_threshold(original: F64, gap: Gap) -> F16? {
   }
 }
 
+// From here up, ordinary rounding gives an infinity. It's halfway from the largest half float to
+// 2^16.
+const overflow_limit = 65_520.0
+
 // Returns the nearest half float, or none if that would be an infinity.
 pub fn round_leaf(value: F64) -> F16? {
-  rounded = F16.from_f64(value)
-  if halves.is_finite(rounded) { rounded } else { none }
+  require value.is_finite()
+  claim (result is none) == (value.abs() >= 65_520.0)
+  claim if result is some(chosen) { is_nearest(chosen, value) }
+
+  if value.abs() >= overflow_limit { return none }
+  proof halves.values_are_finite()
+  prove halves.is_finite(F16.from_bits(0))
+
+  // A half float keeps its bits, even if it's -0. The prover can't see how `from_f64` rounds, so
+  // any other value is rounded as a threshold with no samples is.
+  converted = F16.from_f64(value)
+  if halves.is_finite(converted) and halves.value(converted) == value { return converted }
+  round_threshold(value, Gap {})
+}
+
+pub spec fn is_nearest(chosen: F16, target: F64) -> Bool {
+  halves.is_finite(chosen) and every other: F16 {
+    if halves.is_finite(other) {
+      is_as_near(halves.value(chosen), halves.value(other), target)
+    }
+  }
 }
 
 // A distance is rounded, and far from the half floats' range many come out equal. So this also says

@@ -29,13 +29,15 @@ test "a threshold beyond the range comes back to its end, and never becomes infi
   expect rounded(-1e6, Gap { right: -65_504.0 }) is none
 }
 
-test "with no samples, a threshold rounds as a leaf does, at and around every midpoint" {
+test "leaves, and thresholds with no samples, round as IEEE 754 says around every midpoint" {
   for bits in 0..0x7bff {
     middle =
       (halves.value(F16.from_bits(u16(bits))) + halves.value(F16.from_bits(u16(bits + 1)))) / 2.0
     for x in [middle, middle.nextafter(0.0), middle.nextafter(1e9)] {
-      expect round_threshold(x, Gap {}) == round_leaf(x)
-      expect round_threshold(-x, Gap {}) == round_leaf(-x)
+      for signed in [x, -x] {
+        expect round_leaf(signed) == F16.from_f64(signed)
+        expect round_threshold(signed, Gap {}) == F16.from_f64(signed)
+      }
     }
   }
 }
@@ -45,4 +47,11 @@ test "a leaf rounds to the nearest half float, unless that's infinite" {
   expect round_leaf(-1e-30) == F16.from_bits(0x8000)
   expect round_leaf(65_519.9) == F16.from_bits(0x7bff)
   expect round_leaf(each(65_520.0, -65_520.0, 1e300)) is none
+}
+
+test "a leaf that's already a half float keeps its bits" {
+  for bits in 0..65_536 {
+    half = F16.from_bits(u16(bits))
+    if halves.is_finite(half) { expect round_leaf(halves.value(half)) == half }
+  }
 }
