@@ -36,27 +36,59 @@ pub data Model { features: List<Text>, base: Full, trees: List<Tree> }
 
 // Both readers of models return only valid ones.
 pub fn Model.is_valid(self) -> Bool {
-  @features.all(name => is_feature_name(name))
-    and Set.of(@features).size == @features.size
+  claim result == @is_well_formed()
+
+  are_feature_names(@features)
     and @base.value().is_finite()
     and @trees.size > 0
     and @trees.all(tree => tree.is_valid(@features.size))
 }
 
 fn Tree.is_valid(self, feature_count: Size) -> Bool {
-  var missing_subtrees = 1
-  for node in @nodes {
-    if missing_subtrees == 0 or not node.number().value().is_finite() { return false }
-    match node {
-      :leaf(_) => missing_subtrees -= 1
-      :split(feature, _) => {
-        if feature >= feature_count { return false }
-        missing_subtrees += 1
-      }
-    }
+  claim result == @is_well_formed(feature_count)
+
+  var missing = 1
+  for at, node in @nodes {
+    invariant missing == missing_subtrees(@nodes[..at]) and missing >= 0
+    invariant is_start_of_tree(@nodes[..at], feature_count)
+
+    if missing == 0 or not node.is_valid(feature_count) { return false }
+    missing += if node is :leaf(_) { -1 } else { 1 }
   }
 
-  missing_subtrees == 0
+  missing == 0
+}
+
+pub fn Node.is_valid(self, feature_count: Size) -> Bool {
+  @number().value().is_finite()
+    and if self is :split(feature, _) { feature < feature_count } else { true }
+}
+
+// What `is_valid` tests, in the form that claims use.
+pub spec fn Model.is_well_formed(self) -> Bool {
+  are_feature_names(@features)
+    and @base.value().is_finite()
+    and @trees.size > 0
+    and every tree in @trees { tree.is_well_formed(@features.size) }
+}
+
+pub spec fn Tree.is_well_formed(self, feature_count: Size) -> Bool {
+  is_start_of_tree(@nodes, feature_count) and missing_subtrees(@nodes) == 0
+}
+
+// Each node is valid, and fills a place that the nodes before it left open.
+pub spec fn is_start_of_tree(nodes: [Node], feature_count: Size) -> Bool {
+  every at in 0..nodes.size {
+    nodes[at].is_valid(feature_count) and missing_subtrees(nodes[..at]) > 0
+  }
+}
+
+pub spec fn missing_subtrees(nodes: [Node]) -> Int {
+  1 + nodes.sum(node => if node is :leaf(_) { -1 } else { 1 })
+}
+
+pub fn are_feature_names(names: [Text]) -> Bool {
+  names.all(name => is_feature_name(name)) and Set.of(names).size == names.size
 }
 
 // Whether the name can be printed safely, and read back from a split's line in the text format.

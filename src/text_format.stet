@@ -33,6 +33,8 @@ Error is Shown {
 }
 
 pub fn parse(text: Str) -> Model fails Error {
+  claim if succeeds { result.is_well_formed() }
+
   var parser = Parser {}
   for line in text.lines() {
     parser.line += 1
@@ -52,6 +54,15 @@ type Parser {
   tree_line: Int = 0,
   missing_subtrees: Int = 0,
 }
+  claim every name, position in @features {
+    models.is_feature_name(name) and position < @features.size
+  }
+  claim if @base is some(base) { base.value().is_finite() }
+  claim every tree in @trees { models.is_start_of_tree(tree.nodes, @features.size) }
+  claim every index in 0..@trees.size - 1 { models.missing_subtrees(@trees[index].nodes) == 0 }
+  claim @missing_subtrees >= 0
+  claim @missing_subtrees
+    == if @trees.last() is some(tree) { models.missing_subtrees(tree.nodes) } else { 0 }
 
 fn Parser.error(self, problem: Problem) -> Error { Error { line: @line, problem } }
 
@@ -77,6 +88,8 @@ const keyword_ends = ascii_set(" \t#")
 fn without_comment(text: Str) -> Str { text.cut('#').0.trim() }
 
 fn Parser.number(self, text: Str) -> Full {
+  claim if succeeds { result.value().is_finite() }
+
   Full(without_comment(text).to_float() else fail @error(:bad_number))
 }
 
@@ -101,6 +114,8 @@ fn Parser.begin_tree(edit self, rest: Str) {
 }
 
 fn Parser.add_node(edit self, node: Node) {
+  proved require node.is_valid(@features.size)
+
   if @missing_subtrees == 0 { fail @error(:stray_node) }
   @missing_subtrees += if node is :leaf(_) { -1 } else { 1 }
   @trees[@trees.size - 1].nodes.push(node)
@@ -111,6 +126,8 @@ fn Parser.check_tree_is_finished(self) {
 }
 
 fn Parser.finish(take self) -> Model {
+  claim if succeeds { result.is_well_formed() }
+
   @check_tree_is_finished()
   if @trees.is_empty() { fail Error { line: max(@line, 1), problem: :no_trees } }
   Model { features: @features.keys(), base: @base else Full(0.0), trees: @trees }

@@ -9,6 +9,14 @@ pub data Block { count: Size = 0, values: List<F64> = [] }
 
 pub data Samples { width: Size, blocks: List<Block> }
 
+pub spec fn Block.is_well_formed(self, width: Size) -> Bool {
+  @values.size == @count * width and every value in @values { value.is_finite() }
+}
+
+pub spec fn Samples.is_well_formed(self) -> Bool {
+  every block in @blocks { block.is_well_formed(@width) }
+}
+
 pub type Problem =
   | syntax(csv.ErrorKind)
   | missing_column(Text)
@@ -38,6 +46,7 @@ Error is Shown {
 // The default size lets a block stay in a core's cache while every tree reads it.
 pub fn parse(text: Str, features: [Text], block_bytes: Size = 256 * 1024) -> Samples fails Error {
   require block_bytes > 0
+  claim if succeeds { result.width == features.size and result.is_well_formed() }
 
   // The first block starts right at the header, so no other block can be the one that has it.
   start =
@@ -69,6 +78,8 @@ fn Error.after(self, skipped: Str) -> Error { Error { ..self, line: @line + skip
 type Layout { names: List<Text>, feature_columns: List<Size> }
 
 fn read_header(text: Str, features: [Text]) -> Layout fails Error {
+  claim if succeeds { result.feature_columns.size == features.size }
+
   var reader = csv.reader(text, ',')
   if not next_row(edit reader) { fail Error { line: 1, problem: :no_samples } }
   names = reader.row.map(name => copy name.trim())
@@ -86,14 +97,21 @@ fn read_header(text: Str, features: [Text]) -> Layout fails Error {
 }
 
 fn Layout.read_block(self, text: Str, has_header: Bool) -> Block fails Error {
+  claim if succeeds { result.is_well_formed(@feature_columns.size) }
+
   var reader = csv.reader(text, ','), block = Block {}
   if has_header { _ = next_row(edit reader) }
   while next_row(edit reader) {
+    invariant block.is_well_formed(@feature_columns.size)
+
     if reader.row.size != @names.size {
       fail Error { line: reader.line, problem: :wrong_cell_count(reader.row.size, @names.size) }
     }
 
-    for column in @feature_columns {
+    for feature, column in @feature_columns {
+      invariant block.values.size == block.count * @feature_columns.size + feature
+      invariant every value in block.values { value.is_finite() }
+
       value = reader.row[column].trim().to_float()
         else fail Error { line: reader.line, problem: :bad_number(@names[column]) }
 
