@@ -24,6 +24,8 @@ Overflow is Shown {
 }
 
 pub fn export(original: Model, samples: Samples) -> Export fails Overflow {
+  proved require original.is_well_formed()
+
   before = survey.run(original, samples)
   trees = List.filled_by(original.trees.size, i => round_tree(original.trees[i], before.gaps[i]))
   file = binary_format.encode(Model { ..original, trees })

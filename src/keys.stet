@@ -1,6 +1,50 @@
 // Integers that stand for floats, and are quicker to compare.
 
-// Keys are in the same order as their values. Adding 0 turns -0 into 0, so the two get one key.
+// Adding 0 turns -0 into 0, so the two get one key.
 pub fn key_of(value: F64) -> u64 { (value + 0.0).ordered_bits() }
 
 pub fn value_of(key: u64) -> F64 { F64.from_ordered_bits(key) }
+
+// The keys of the two infinities.
+pub const lowest: u64 = 0x000f_ffff_ffff_ffff
+pub const highest: u64 = 0xfff0_0000_0000_0000
+
+pub proof fn keep_order(a: F64, b: F64) {
+  require not a.is_nan(), not b.is_nan()
+  claim (key_of(a) <= key_of(b)) == (a <= b)
+
+  bits_keep_order(a + 0.0, b + 0.0)
+  bits_keep_order(b + 0.0, a + 0.0)
+  adding_zero(a, b)
+  adding_zero(b, a)
+}
+
+pub proof fn stand_for(value: F64) {
+  require value.is_finite()
+  claim value_of(key_of(value)) == value
+  claim lowest < key_of(value) < highest
+
+  infinities()
+  keep_order(value, -F64.infinity())
+  keep_order(F64.infinity(), value)
+  adding_zero(value, value)
+  bits_read_back(value + 0.0)
+}
+
+pub proof fn infinities() {
+  claim key_of(-F64.infinity()) == lowest and value_of(lowest) == -F64.infinity()
+  claim key_of(F64.infinity()) == highest and value_of(highest) == F64.infinity()
+}
+
+proof fn bits_keep_order(a: F64, b: F64) {
+  claim if a < b { a.ordered_bits() < b.ordered_bits() }
+}
+
+proof fn bits_read_back(a: F64) {
+  claim if not a.is_nan() { F64.from_ordered_bits(a.ordered_bits()) == a }
+}
+
+proof fn adding_zero(a: F64, b: F64) {
+  claim if not a.is_nan() { a + 0.0 == a }
+  claim if a == b { identical(a + 0.0, b + 0.0) }
+}

@@ -65,6 +65,8 @@ fn show(path: Path) {
 }
 
 fn read_model(path: Path) -> Model {
+  claim if succeeds { result.is_well_formed() }
+
   text = read_text(path)
   text_format.parse(text) catch e { fail Refusal { path, reason: "{e}" } }
 }

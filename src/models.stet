@@ -38,7 +38,8 @@ pub data Model { features: List<Text>, base: Full, trees: List<Tree> }
 pub fn Model.is_valid(self) -> Bool {
   claim result == @is_well_formed()
 
-  are_feature_names(@features)
+  @features.all(name => is_feature_name(name))
+    and Set.of(@features).size == @features.size
     and @base.value().is_finite()
     and @trees.size > 0
     and @trees.all(tree => tree.is_valid(@features.size))
@@ -87,8 +88,10 @@ pub spec fn missing_subtrees(nodes: [Node]) -> Int {
   1 + nodes.sum(node => if node is :leaf(_) { -1 } else { 1 })
 }
 
-pub fn are_feature_names(names: [Text]) -> Bool {
-  names.all(name => is_feature_name(name)) and Set.of(names).size == names.size
+spec fn are_feature_names(names: [Text]) -> Bool {
+  every later, name in names {
+    is_feature_name(name) and every earlier in 0..later { names[earlier] != name }
+  }
 }
 
 // Whether the name can be printed safely, and read back from a split's line in the text format.

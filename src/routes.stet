@@ -1,17 +1,21 @@
 // A tree in the form that's quickest to walk, with the gaps that its samples have left so far.
 
+part proofs/routes
+
 import ./keys { key_of, value_of }
-import ./models { Tree }
+import ./models { Node, Tree }
+import ./paths
 import ./rounding { Gap }
 
 // A node, in a form that needs no branch. `next` has its left and right children. The keys strictly
 // inside its gap are the `inside_count` that begin at `first_inside`, so one comparison tests for
 // them. A leaf is both of its own children, and has no keys inside.
 type Step { threshold: u64, first_inside: u64, inside_count: u64, feature: u32, next: [u32; 2] }
+  claim @first_inside > 0 and @first_inside + @inside_count <= u64.max_value()
 
 fn Step.new(feature: Size, threshold: F64, next: [u32; 2]) -> Step {
-  first_inside = key_of(-F64.infinity()) + 1
-  inside_count = key_of(F64.infinity()) - first_inside
+  first_inside = keys.lowest + 1
+  inside_count = keys.highest - first_inside
   Step { threshold: key_of(threshold), first_inside, inside_count, feature: u32(feature), next }
 }
 
@@ -32,14 +36,31 @@ fn Step.narrow(edit self, key: u64) {
 }
 
 // A tree's steps and its nodes' numbers, at the same indexes as its nodes.
-pub type Route { steps: List<Step>, numbers: List<F64>, depth: Int }
+pub type Route {
+  steps: List<Step>,
+  numbers: List<F64>,
+  depth: Int,
+  pub readonly nodes: ProofOnly<List<Node>>,
+}
+  claim @nodes.size > 0 and @steps.size == @nodes.size and @numbers.size == @nodes.size
+  claim every node in @nodes { node.number().value().is_finite() }
+  claim every at, number in @numbers { identical(number, paths.number_at(@nodes, at)) }
+  claim @depth == height(@nodes, 0)
+  claim every at, step in @steps { step.stands_for(@nodes, at) }
 
 pub fn Route.new(tree: Tree) -> Route {
+  proved require every node in tree.nodes { node.number().value().is_finite() }
+  claim result.nodes == tree.nodes
+
   var steps = List<Step>()
 
   // The subtrees whose parent hasn't been reached yet, each as its root and its depth.
   var subtrees = List<(u32, Int)>()
   for index, node in reverse tree.nodes {
+    invariant steps.size == tree.nodes.size - index and are_subtrees(subtrees, tree.nodes, index)
+    invariant every i, step in steps { step.stands_for(tree.nodes, tree.nodes.size - 1 - i) }
+
+    proof keys.stand_for(node.number().value())
     here = u32(index)
     match node {
       :leaf(_) => {
@@ -57,7 +78,12 @@ pub fn Route.new(tree: Tree) -> Route {
 
   [(_, depth)] = subtrees else panic("a valid tree has one root")
   steps.reverse()
-  Route { steps, numbers: tree.nodes.map(node => node.number().value()), depth }
+  Route {
+    steps,
+    numbers: tree.nodes.map(node => node.number().value()),
+    depth,
+    nodes: proof_only(tree.nodes),
+  }
 }
 
 // There's a gap for each node, though a leaf's means nothing.
@@ -65,6 +91,9 @@ pub fn Route.gaps(self) -> List<Gap> { @steps.map(step => step.gap()) }
 
 // Narrows the gaps by the samples that another route of the same tree has seen.
 pub fn Route.merge(edit self, other: Route) {
+  proved require other.nodes == @nodes
+  claim @nodes == old @nodes
+
   for at, step in other.steps {
     edit merged = @steps[at]
     merged.set_sides(max(merged.left(), step.left()), min(merged.right(), step.right()))
@@ -76,6 +105,8 @@ const lanes = 8
 
 // Narrows the gaps by a block's samples, and adds each sample's leaf to its prediction.
 pub fn Route.walk(edit self, keys: [u64], width: Size, edit predictions: [F64]) {
+  claim @nodes == old @nodes
+
   count = predictions.size
   for first in 0..count by lanes {
     // Spare lanes repeat the last sample, which can't narrow a gap any further.

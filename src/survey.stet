@@ -15,8 +15,9 @@ const max_parts = 16
 
 pub fn run(model: Model, samples: Samples) -> Survey {
   require samples.width == model.features.size
+  proved require model.is_well_formed()
 
-  blank = Part { routes: model.trees.map(Route.new), predictions: [] }
+  blank = Part(model)
   count = min(max_parts, samples.blocks.size)
   parts = parallel.filled_by(count, index => {
     var part = copy blank
@@ -26,6 +27,7 @@ pub fn run(model: Model, samples: Samples) -> Survey {
     part
   })
 
+  prove every part in parts { part.model == model }
   var whole = blank
   for part in take parts { whole.merge(part) }
   Survey { gaps: whole.routes.map(route => route.gaps()), predictions: whole.predictions }
@@ -34,9 +36,20 @@ pub fn run(model: Model, samples: Samples) -> Survey {
 // Where a share begins, when `total` items are divided evenly into `count` shares.
 fn share_start(share: Int, count: Int, total: Size) -> Int { share * total / count }
 
-type Part { routes: List<Route>, predictions: List<F64> }
+type Part { routes: List<Route>, predictions: List<F64>, model: ProofOnly<Model> }
+  claim @routes.size == @model.trees.size
+  claim every tree, route in @routes { route.nodes == @model.trees[tree].nodes }
+
+fn Part.new(model: Model) -> Part {
+  proved require model.is_well_formed()
+  claim result.model == model
+
+  Part { routes: model.trees.map(Route.new), predictions: [], model: proof_only(model) }
+}
 
 fn Part.add(edit self, block: Block, model: Model) {
+  claim @model == old @model
+
   keys = block.values.map(key_of)
   first = @predictions.size
   @predictions.grow_by(block.count, model.base.value())
@@ -46,6 +59,9 @@ fn Part.add(edit self, block: Block, model: Model) {
 }
 
 fn Part.merge(edit self, later: Part) {
+  proved require later.model == @model
+  claim @model == old @model
+
   for tree, route in later.routes { @routes[tree].merge(route) }
   @predictions.extend(later.predictions)
 }
