@@ -24,7 +24,7 @@ Overflow is Shown {
 }
 
 pub fn export(original: Model, samples: Samples) -> Export fails Overflow {
-  proved require original.is_well_formed()
+  proved require original.is_well_formed() and samples.is_well_formed()
 
   before = survey.run(original, samples)
   trees = List.filled_by(original.trees.size, i => round_tree(original.trees[i], before.gaps[i]))

@@ -72,6 +72,8 @@ fn read_model(path: Path) -> Model {
 }
 
 fn read_samples(path: Path, features: [Text]) -> Samples {
+  claim if succeeds { result.is_well_formed() }
+
   text = read_text(path)
   training.parse(text, features) catch e { fail Refusal { path, reason: "{e}" } }
 }

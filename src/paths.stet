@@ -1,6 +1,50 @@
 // What a tree means, in the words that the claims use. None of this runs.
 
-import ./models { Node }
+import ./models { Node, Tree }
+import ./rounding { Gap }
+
+// There's a gap for each node of each tree, and each split's is its true one.
+pub spec fn are_gaps(gaps: [List<Gap>], trees: [Tree], samples: [[F64]]) -> Bool {
+  gaps.size == trees.size
+    and every index, tree in trees { are_tree_gaps(gaps[index], tree.nodes, samples) }
+}
+
+pub spec fn are_tree_gaps(gaps: [Gap], nodes: [Node], samples: [[F64]]) -> Bool {
+  gaps.size == nodes.size and every at, gap in gaps {
+    if is_split(nodes, at) { is_gap(gap, nodes, at, samples) }
+  }
+}
+
+// Of the samples that reach the split, `gap` holds the largest value that goes left and the
+// smallest that goes right, or an infinity for a side that none takes.
+pub spec fn is_gap(gap: Gap, nodes: [Node], at: Int, samples: [[F64]]) -> Bool {
+  gap.left <= number_at(nodes, at) < gap.right
+    and (gap.left == -F64.infinity() or is_met(gap.left, nodes, at, samples))
+    and (gap.right == F64.infinity() or is_met(gap.right, nodes, at, samples))
+    and every sample in samples {
+      if path(nodes, sample).has(at) {
+        value_at(nodes, sample, at) <= gap.left or value_at(nodes, sample, at) >= gap.right
+      }
+    }
+}
+
+// Whether a sample reaches the split with this value.
+pub spec fn is_met(value: F64, nodes: [Node], at: Int, samples: [[F64]]) -> Bool {
+  any sample in samples {
+    path(nodes, sample).has(at) and value_at(nodes, sample, at) == value
+  }
+}
+
+// The base and then each tree's leaf, added up in that order.
+pub spec fn prediction(base: F64, trees: [Tree], sample: [F64]) -> F64 {
+  last = trees.last() else return base
+  prediction(base, trees[..trees.size - 1], sample) + leaf_value(last.nodes, sample)
+}
+
+pub spec fn leaf_value(nodes: [Node], sample: [F64]) -> F64 {
+  visited = path(nodes, sample)
+  number_at(nodes, visited[visited.size - 1])
+}
 
 // The indexes of the nodes that the sample visits, from the root to a leaf.
 pub spec fn path(nodes: [Node], sample: [F64]) -> [Int] { path_from(nodes, sample, 0) }

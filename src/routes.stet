@@ -2,7 +2,7 @@
 
 part proofs/routes
 
-import ./keys { key_of, value_of }
+import ./keys { keep_order, key_of, value_of }
 import ./models { Node, Tree }
 import ./paths
 import ./rounding { Gap }
@@ -41,16 +41,18 @@ pub type Route {
   numbers: List<F64>,
   depth: Int,
   pub readonly nodes: ProofOnly<List<Node>>,
+  pub readonly seen: ProofOnly<List<List<F64>>>,
 }
   claim @nodes.size > 0 and @steps.size == @nodes.size and @numbers.size == @nodes.size
   claim every node in @nodes { node.number().value().is_finite() }
   claim every at, number in @numbers { identical(number, paths.number_at(@nodes, at)) }
   claim @depth == height(@nodes, 0)
-  claim every at, step in @steps { step.stands_for(@nodes, at) }
+  claim are_tight(@steps, @nodes, @seen)
+  claim every sample in @seen { is_finite(sample) and clear(@steps, @nodes, sample) }
 
 pub fn Route.new(tree: Tree) -> Route {
   proved require every node in tree.nodes { node.number().value().is_finite() }
-  claim result.nodes == tree.nodes
+  claim result.nodes == tree.nodes and result.seen.is_empty()
 
   var steps = List<Step>()
 
@@ -58,7 +60,10 @@ pub fn Route.new(tree: Tree) -> Route {
   var subtrees = List<(u32, Int)>()
   for index, node in reverse tree.nodes {
     invariant steps.size == tree.nodes.size - index and are_subtrees(subtrees, tree.nodes, index)
-    invariant every i, step in steps { step.stands_for(tree.nodes, tree.nodes.size - 1 - i) }
+    invariant every i, step in steps {
+      step.stands_for(tree.nodes, tree.nodes.size - 1 - i)
+        and step.is_tight(tree.nodes, tree.nodes.size - 1 - i, [])
+    }
 
     proof keys.stand_for(node.number().value())
     here = u32(index)
@@ -83,18 +88,34 @@ pub fn Route.new(tree: Tree) -> Route {
     numbers: tree.nodes.map(node => node.number().value()),
     depth,
     nodes: proof_only(tree.nodes),
+    seen: proof_only([]),
   }
 }
 
 // There's a gap for each node, though a leaf's means nothing.
-pub fn Route.gaps(self) -> List<Gap> { @steps.map(step => step.gap()) }
+pub fn Route.gaps(self) -> List<Gap> {
+  claim paths.are_tree_gaps(result, @nodes, @seen)
+
+  prove every at, step in @steps {
+    if paths.is_split(@nodes, at) { paths.is_gap(step.gap(), @nodes, at, @seen) }
+  } by {
+    gap_is_true(step, @nodes, at, @seen)
+  }
+
+  @steps.map(step => step.gap())
+}
 
 // Narrows the gaps by the samples that another route of the same tree has seen.
 pub fn Route.merge(edit self, other: Route) {
   proved require other.nodes == @nodes
-  claim @nodes == old @nodes
+  claim @nodes == old @nodes and identical(@seen, old @seen + other.seen)
 
+  proof met_in_either(@nodes, @seen, other.seen)
+  @seen = proof_only(@seen + other.seen)
   for at, step in other.steps {
+    invariant are_tight(@steps, @nodes, @seen) and are_within(@steps, old @steps)
+    invariant are_within(@steps[..at], other.steps[..at])
+
     edit merged = @steps[at]
     merged.set_sides(max(merged.left(), step.left()), min(merged.right(), step.right()))
   }
@@ -103,38 +124,155 @@ pub fn Route.merge(edit self, other: Route) {
 // Samples walk down a tree in groups of this many, so that their loads overlap.
 const lanes = 8
 
-// Narrows the gaps by a block's samples, and adds each sample's leaf to its prediction.
-pub fn Route.walk(edit self, keys: [u64], width: Size, edit predictions: [F64]) {
-  claim @nodes == old @nodes
-
-  count = predictions.size
-  for first in 0..count by lanes {
-    // Spare lanes repeat the last sample, which can't narrow a gap any further.
-    var starts = [Size(0); lanes]
-    for lane in 0..lanes { starts[lane] = min(first + lane, count - 1) * width }
-
-    leaves = descend(edit @steps, @depth, keys, starts)
-    for lane in 0..min(lanes, count - first) { predictions[first + lane] += @numbers[leaves[lane]] }
+// Whether the keys from `start` on are those of the sample.
+pub spec fn are_keys_of(sample: [F64], keys: [u64], start: Int) -> Bool {
+  every feature, value in sample {
+    value.is_finite() and keys.get(start + feature) == key_of(value)
   }
 }
 
+// Narrows the gaps by a block's samples, and adds each sample's leaf to its prediction.
+pub fn Route.walk(
+  edit self,
+  keys: [u64],
+  width: Size,
+  edit predictions: [F64],
+  samples: ProofOnly<List<List<F64>>>,
+) {
+  proved require samples.size == predictions.size and every node in @nodes { node.is_valid(width) }
+  proved require every i, sample in samples {
+    sample.size == width and are_keys_of(sample, keys, i * width)
+  }
+
+  claim @nodes == old @nodes and identical(@seen, old @seen + samples)
+  claim every i, sample in samples {
+    identical(predictions[i], (old predictions)[i] + paths.leaf_value(@nodes, sample))
+  }
+
+  proof met_in_either(@nodes, @seen, samples)
+  @seen = proof_only(@seen + samples)
+  prove every i, sample in samples { can_walk(sample, @nodes, @seen, keys, i * width) }
+
+  count = predictions.size
+  for group in 0..count.ceil_div(lanes) {
+    spec done = min(group * lanes, count)
+
+    invariant are_tight(@steps, @nodes, @seen) and are_within(@steps, old @steps)
+    invariant every i in 0..done { clear(@steps, @nodes, samples[i]) }
+    invariant every i in 0..done {
+      identical(predictions[i], (old predictions)[i] + paths.leaf_value(@nodes, samples[i]))
+    }
+
+    invariant every i in done..count { identical(predictions[i], (old predictions)[i]) }
+
+    // Spare lanes repeat the last sample, which can't narrow a gap any further.
+    first = group * lanes
+    var starts = [Size(0); lanes]
+    for lane in 0..lanes { starts[lane] = min(first + lane, count - 1) * width }
+
+    spec walkers = range_list(0, lanes).map(lane => samples[min(first + lane, count - 1)])
+    leaves = descend(
+      edit @steps,
+      @depth,
+      keys,
+      starts,
+      proof_only(Walk { nodes: @nodes, seen: @seen, group: walkers }),
+    )
+    for lane in 0..min(lanes, count - first) {
+      invariant every i in 0..first + lane {
+        identical(predictions[i], (old predictions)[i] + paths.leaf_value(@nodes, samples[i]))
+      }
+
+      invariant every i in first + lane..count { identical(predictions[i], (old predictions)[i]) }
+
+      predictions[first + lane] += @numbers[leaves[lane]]
+    }
+  }
+}
+
+// What the steps and keys stand for. `group` has the sample in each lane, and they're all in
+// `seen`.
+spec data Walk { nodes: List<Node>, seen: List<List<F64>>, group: List<List<F64>> }
+
 // Returns the leaf that each sample reaches. Its keys begin at its entry in `starts`.
-fn descend(edit steps: [Step], depth: Int, keys: [u64], starts: [Size; lanes]) -> [u32; lanes] {
+fn descend(
+  edit steps: [Step],
+  depth: Int,
+  keys: [u64],
+  starts: [Size; lanes],
+  walk: ProofOnly<Walk>,
+) -> [u32; lanes] {
+  spec nodes = walk.nodes
+  spec group = walk.group
+  proved require nodes.size > 0 and depth == height(nodes, 0) and are_tight(steps, nodes, walk.seen)
+  proved require group.size == lanes
+    and every lane, sample in group { can_walk(sample, nodes, walk.seen, keys, starts[lane]) }
+  claim are_tight(steps, nodes, walk.seen) and are_within(steps, old steps)
+  claim every lane, sample in group {
+    clear(steps, nodes, sample)
+      and identical(paths.number_at(nodes, result[lane]), paths.leaf_value(nodes, sample))
+  }
+
   var places = [u32(0); lanes]
-  for _ in 0..depth {
+  for level in 0..depth {
+    invariant are_tight(steps, nodes, walk.seen) and are_within(steps, old steps)
+    invariant every i in 0..lanes { has_come_to(places[i], steps, nodes, group[i]) }
+    invariant every i in 0..lanes { height(nodes, places[i]) <= depth - level }
+
     var moved = u32(0)
     for lane in 0..lanes {
-      place = places[lane]
-      edit step = steps[place]
-      key = keys[starts[lane] + step.feature]
-      if key -% step.first_inside < step.inside_count { step.narrow(key) }
+      invariant are_tight(steps, nodes, walk.seen) and are_within(steps, old steps)
+      invariant every i in 0..lanes { has_come_to(places[i], steps, nodes, group[i]) }
+      invariant every i in 0..lanes { height(nodes, places[i]) <= depth - level }
+      invariant every i in 0..lane { height(nodes, places[i]) < depth - level }
+      invariant if moved == 0 {
+        every i in 0..lane { not paths.is_split(nodes, places[i]) }
+      }
 
-      places[lane] = step.next[Int(key > step.threshold)]
+      place = places[lane]
+      places[lane] = advance(edit steps, place, keys, starts[lane], walk, proof_only(group[lane]))
       moved |= places[lane] ^ place
     }
 
     if moved == 0 { break }
   }
 
+  prove every i in 0..lanes { not paths.is_split(nodes, places[i]) }
+  prove every lane, sample in group {
+    clear(steps, nodes, sample)
+      and identical(paths.number_at(nodes, places[lane]), paths.leaf_value(nodes, sample))
+  } by {
+    path_goes_on(nodes, sample, 0, places[lane])
+  }
+
   places
+}
+
+// Takes one sample past one node, and returns the next.
+inline fn advance(
+  edit steps: [Step],
+  place: u32,
+  keys: [u64],
+  start: Size,
+  walk: ProofOnly<Walk>,
+  sample: ProofOnly<List<F64>>,
+) -> u32 {
+  spec nodes = walk.nodes
+  proved require are_tight(steps, nodes, walk.seen) and has_come_to(place, steps, nodes, sample)
+  proved require can_walk(sample, nodes, walk.seen, keys, start)
+  claim are_tight(steps, nodes, walk.seen) and are_within(steps, old steps)
+  claim result
+    == if paths.is_split(nodes, place) { paths.child(nodes, sample, place) } else { Int(place) }
+  claim has_come_to(result, steps, nodes, sample)
+
+  proof path_goes_on(nodes, sample, 0, place)
+  proof if paths.is_split(nodes, place) {
+    keep_order(paths.value_at(nodes, sample, place), paths.number_at(nodes, place))
+  }
+
+  edit step = steps[place]
+  key = keys[start + step.feature]
+  if key -% step.first_inside < step.inside_count { step.narrow(key) }
+
+  step.next[Int(key > step.threshold)]
 }

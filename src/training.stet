@@ -9,6 +9,18 @@ pub data Block { count: Size = 0, values: List<F64> = [] }
 
 pub data Samples { width: Size, blocks: List<Block> }
 
+// Each sample in order, as the list of its values.
+pub spec fn Samples.rows(self) -> [[F64]] { rows_of(@blocks, @width) }
+
+pub spec fn rows_of(blocks: [Block], width: Size) -> [[F64]] {
+  blocks.flat_map(block => block.rows(width))
+}
+
+pub spec fn Block.rows(self, width: Size) -> [[F64]] {
+  range_list(0, @count)
+    .map(row => range_list(0, width).map(feature => @values.get(row * width + feature) else 0.0))
+}
+
 pub spec fn Block.is_well_formed(self, width: Size) -> Bool {
   @values.size == @count * width and every value in @values { value.is_finite() }
 }
