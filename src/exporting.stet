@@ -1,9 +1,12 @@
 // Rounds a whole model, and measures what that did to its predictions.
 
+part proofs/exporting
+
 import half { F16 }
 import ./binary_format
 import ./halves
 import ./models { Model, Node, Tree }
+import ./paths
 import ./rounding { Gap }
 import ./survey
 import ./text_format
@@ -26,27 +29,143 @@ Overflow is Shown {
 pub fn export(original: Model, samples: Samples) -> Export fails Overflow {
   proved require original.is_well_formed() and samples.is_well_formed()
 
-  before = survey.run(original, samples)
-  trees = List.filled_by(original.trees.size, i => round_tree(original.trees[i], before.gaps[i]))
-  file = binary_format.encode(Model { ..original, trees })
+  // The file reads back as the original, with each node rounded by its own true gap.
+  claim if succeeds {
+    binary_format.decode(result.file) == result.model
+      and paths.are_gaps(result.gaps, original.trees, samples.rows())
+      and is_rounded_model(result.model, original, result.gaps)
+  }
 
-  // From here on, everything is about the bytes that will be saved.
+  // Every sample takes the same path through every tree.
+  claim if succeeds { keeps_paths(result.model, original, samples.rows()) }
+
+  // A split stays at full precision only if each half float would send some sample the other way.
+  claim if succeeds {
+    every index, tree in original.trees {
+      every at, node in result.model.trees[index].nodes {
+        if node is :split(_, :full(_)) { needs_full_precision(tree.nodes, at, samples.rows()) }
+      }
+    }
+  }
+
+  before = survey.run(original, samples)
+  rounded = round_model(original, before.gaps, proof_only(samples.rows()))
+  file = binary_format.encode(rounded)
+
+  // From here on, everything is about the bytes that will be saved. The two checks are a safety
+  // net, which no proof relies on.
   model = binary_format.decode(file) catch _ { panic("the exported model doesn't read back") }
+  prove model == rounded
   after = survey.run(model, samples)
+  prove every index, tree in original.trees {
+    every at, node in model.trees[index].nodes {
+      if node is :split(_, :full(_)) { needs_full_precision(tree.nodes, at, samples.rows()) }
+    }
+  } by {
+    full_is_needed(model.trees[index].nodes, tree.nodes, before.gaps[index], samples.rows())
+  }
 
   // From the root down, a split that has the same two sides divides its samples in the same way.
   if after.gaps != before.gaps { panic("a sample changed sides") }
-  Export { file, model, gaps: after.gaps, drift: measure(before.predictions, after.predictions) }
+  Export { file, model, gaps: before.gaps, drift: measure(before.predictions, after.predictions) }
+}
+
+spec fn keeps_paths(saved: Model, original: Model, samples: [[F64]]) -> Bool {
+  saved.trees.size == original.trees.size and every index, tree in original.trees {
+    every sample in samples {
+      paths.path(saved.trees[index].nodes, sample) == paths.path(tree.nodes, sample)
+    }
+  }
+}
+
+spec fn needs_full_precision(nodes: [Node], at: Int, samples: [[F64]]) -> Bool {
+  every half: F16 {
+    if halves.is_finite(half) { moves_a_sample(halves.value(half), nodes, at, samples) }
+  }
+}
+
+spec fn moves_a_sample(threshold: F64, nodes: [Node], at: Int, samples: [[F64]]) -> Bool {
+  any sample in samples {
+    value = paths.value_at(nodes, sample, at)
+    paths.path(nodes, sample).has(at)
+      and (value <= threshold) != (value <= paths.number_at(nodes, at))
+  }
+}
+
+spec fn is_rounded_model(saved: Model, original: Model, gaps: [List<Gap>]) -> Bool {
+  saved.features == original.features
+    and saved.base == original.base
+    and saved.trees.size == original.trees.size
+    and gaps.size == original.trees.size
+    and every index, tree in original.trees {
+      is_rounded_tree(saved.trees[index].nodes, tree.nodes, gaps[index])
+    }
+}
+
+spec fn is_rounded_tree(saved: [Node], original: [Node], gaps: [Gap]) -> Bool {
+  saved.size == original.size
+    and gaps.size == original.size
+    and every at, node in original { is_rounded_node(saved[at], node, gaps[at]) }
+}
+
+// A node keeps its kind and its feature. It stays at full precision only if no half float will do,
+// and then keeps every bit.
+spec fn is_rounded_node(saved: Node, original: Node, gap: Gap) -> Bool {
+  match (saved, original) {
+    (:leaf(:half(chosen)), :leaf(value)) =>
+      value.value().abs() < 65_520.0 and rounding.is_nearest(chosen, value.value())
+    (:leaf(:full(_)), :leaf(value)) => value.value().abs() >= 65_520.0 and saved == original
+    (:split(same, :half(chosen)), :split(feature, threshold)) => same == feature
+      and is_in_gap(chosen, gap)
+      and every other: F16 {
+        if is_in_gap(other, gap) {
+          rounding.is_as_near(halves.value(chosen), halves.value(other), threshold.value())
+        }
+      }
+    (:split(_, :full(_)), :split(_, _)) => saved == original
+      and every other: F16 { not is_in_gap(other, gap) }
+    else => false
+  }
+}
+
+spec fn is_in_gap(half: F16, gap: Gap) -> Bool {
+  halves.is_finite(half) and gap.left <= halves.value(half) < gap.right
+}
+
+fn round_model(original: Model, gaps: [List<Gap>], samples: ProofOnly<List<List<F64>>>) -> Model {
+  proved require original.is_well_formed() and paths.are_gaps(gaps, original.trees, samples)
+  claim is_rounded_model(result, original, gaps) and keeps_paths(result, original, samples)
+
+  // So it reads back from its file.
+  claim result.is_well_formed()
+
+  trees = List.filled_by(gaps.size, index => round_tree(original.trees[index], gaps[index]))
+  prove every index, tree in original.trees {
+    trees[index].is_well_formed(original.features.size)
+  } by {
+    stays_well_formed(trees[index], tree, gaps[index], original.features.size)
+  }
+
+  prove every index, tree in original.trees {
+    every sample in samples {
+      paths.path(trees[index].nodes, sample) == paths.path(tree.nodes, sample)
+    }
+  } by {
+    paths_are_kept(trees[index].nodes, tree.nodes, gaps[index], samples)
+  }
+
+  Model { ..original, trees }
 }
 
 fn round_tree(tree: Tree, gaps: [Gap]) -> Tree {
   require gaps.size == tree.nodes.size
+  claim is_rounded_tree(result.nodes, tree.nodes, gaps)
 
   Tree { nodes: List.filled_by(gaps.size, at => round_node(tree.nodes[at], gaps[at])) }
 }
 
 fn round_node(node: Node, gap: Gap) -> Node {
-  claim (result is :leaf(_)) == (node is :leaf(_))
+  claim is_rounded_node(result, node, gap)
 
   // A split keeps its feature, and sends each value outside its gap the same way as before.
   claim if node is :split(feature, before) {
@@ -57,22 +176,7 @@ fn round_node(node: Node, gap: Gap) -> Node {
     }
   }
 
-  // A half-float threshold is in the gap, and no other one there is nearer to the original.
-  claim if node is :split(_, before) and result is :split(_, :half(chosen)) {
-    gap.left <= halves.value(chosen) < gap.right and every other: F16 {
-      if halves.is_finite(other) and gap.left <= halves.value(other) < gap.right {
-        rounding.is_as_near(halves.value(chosen), halves.value(other), before.value())
-      }
-    }
-  }
-
-  // A threshold stays at full precision only if no half float fits, and then keeps every bit.
-  claim if result is :split(_, :full(_)) {
-    result == node and every other: F16 {
-      not (halves.is_finite(other) and gap.left <= halves.value(other) < gap.right)
-    }
-  }
-
+  proof halves.values_are_in_range()
   match node {
     :leaf(value) => :leaf(:half(rounding.round_leaf(value.value()) else return node))
     :split(feature, threshold) => {

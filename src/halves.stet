@@ -6,6 +6,8 @@ import half { F16 }
 const finite_per_sign = 0x7c00
 const count = 2 * finite_per_sign
 
+const largest = 65_504.0
+
 // A place in the order, which runs from -65,504 through -0 and 0 to 65,504.
 type Rank = Int where 0 <= it < count
 
@@ -39,12 +41,14 @@ pub fn neighbors(x: F64) -> Neighbors {
   ladder.neighbors(x)
 }
 
-pub proof fn values_are_finite() {
+pub proof fn values_are_in_range() {
   claim every half: F16 {
-    if is_finite(half) { value(half).is_finite() }
+    if is_finite(half) { value(half).abs() <= largest }
   }
 
-  prove neighbors(0.0).are_around(0.0)
+  prove every half: F16 {
+    if is_finite(half) { is_rung(ladder.values[rank_of(half)], rank_of(half)) }
+  }
 }
 
 fn at_rank(rank: Rank) -> F16 {
@@ -71,7 +75,9 @@ type Ladder { values: List<F64> }
 
 const ladder = Ladder.new()
 
-spec fn is_rung(x: F64, rank: Rank) -> Bool { x.is_finite() and identical(x, value(at_rank(rank))) }
+spec fn is_rung(x: F64, rank: Rank) -> Bool {
+  x.abs() <= largest and identical(x, value(at_rank(rank)))
+}
 
 fn Ladder.new() -> Ladder {
   var values = List<F64>()
@@ -82,7 +88,7 @@ fn Ladder.new() -> Ladder {
     }
 
     next = value(at_rank(rank))
-    if not next.is_finite() or (rank > 0 and next < values[rank - 1]) {
+    if not (next.abs() <= largest) or (rank > 0 and next < values[rank - 1]) {
       panic("the half floats are out of order")
     }
 

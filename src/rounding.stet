@@ -71,7 +71,7 @@ pub fn round_leaf(value: F64) -> F16? {
   claim if result is some(chosen) { is_nearest(chosen, value) }
 
   if value.abs() >= overflow_limit { return none }
-  proof halves.values_are_finite()
+  proof halves.values_are_in_range()
   prove halves.is_finite(F16.from_bits(0))
 
   // A half float keeps its bits, even if it's -0. The prover can't see how `from_f64` rounds, so
