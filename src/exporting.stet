@@ -4,6 +4,7 @@ part proofs/exporting
 
 import half { F16 }
 import ./binary_format
+import ./drifting { Drift, Overflow }
 import ./halves
 import ./models { Model, Node, Tree }
 import ./paths
@@ -14,17 +15,6 @@ import ./training { Samples }
 
 // `gaps` has one for each node of each tree.
 pub data Export { file: List<u8>, model: Model, gaps: List<List<Gap>>, drift: Drift }
-
-// How far the predictions moved, up or down. `worst_sample` is the first that moved the furthest.
-pub data Drift { samples: Size, largest: F64, worst_sample: Size, mean: F64 }
-
-pub data Overflow { sample: Size }
-
-Overflow is Shown {
-  fn text(self) -> Text {
-    "the prediction for sample {@sample + 1} is too large for a 64-bit float"
-  }
-}
 
 pub fn export(original: Model, samples: Samples) -> Export fails Overflow {
   proved require original.is_well_formed() and samples.is_well_formed()
@@ -48,6 +38,11 @@ pub fn export(original: Model, samples: Samples) -> Export fails Overflow {
     }
   }
 
+  // The drift is that of the saved model's predictions, over all the samples.
+  claim if succeeds {
+    result.drift.describes(changes(result.model, original, samples.rows()))
+  }
+
   before = survey.run(original, samples)
   rounded = round_model(original, before.gaps, proof_only(samples.rows()))
   file = binary_format.encode(rounded)
@@ -65,9 +60,19 @@ pub fn export(original: Model, samples: Samples) -> Export fails Overflow {
     full_is_needed(model.trees[index].nodes, tree.nodes, before.gaps[index], samples.rows())
   }
 
+  prove identical(
+    drifting.changes(before.predictions, after.predictions),
+    changes(model, original, samples.rows()),
+  )
+
   // From the root down, a split that has the same two sides divides its samples in the same way.
   if after.gaps != before.gaps { panic("a sample changed sides") }
-  Export { file, model, gaps: before.gaps, drift: measure(before.predictions, after.predictions) }
+  Export {
+    file,
+    model,
+    gaps: before.gaps,
+    drift: drifting.measure(before.predictions, after.predictions),
+  }
 }
 
 spec fn keeps_paths(saved: Model, original: Model, samples: [[F64]]) -> Bool {
@@ -76,6 +81,15 @@ spec fn keeps_paths(saved: Model, original: Model, samples: [[F64]]) -> Bool {
       paths.path(saved.trees[index].nodes, sample) == paths.path(tree.nodes, sample)
     }
   }
+}
+
+spec fn changes(saved: Model, original: Model, samples: [[F64]]) -> [F64] {
+  samples.map(
+    sample => (
+      paths.prediction(saved.base.value(), saved.trees, sample)
+        - paths.prediction(original.base.value(), original.trees, sample)
+    ).abs()
+  )
 }
 
 spec fn needs_full_precision(nodes: [Node], at: Int, samples: [[F64]]) -> Bool {
@@ -185,20 +199,6 @@ fn round_node(node: Node, gap: Gap) -> Node {
   }
 }
 
-fn measure(before: [F64], after: [F64]) -> Drift fails Overflow {
-  require before.size == after.size, before.size > 0
-
-  var largest = 0.0, worst_sample = 0, total = 0.0
-  for sample, prediction in before {
-    change = (after[sample] - prediction).abs()
-    if not change.is_finite() { fail Overflow { sample } }
-    if change > largest { (largest, worst_sample) = (change, sample) }
-    total += change
-  }
-
-  Drift { samples: before.size, largest, worst_sample, mean: total / F64(before.size) }
-}
-
 // Lists each node that the file holds at full precision, and then sums up. It counts from 1.
 pub fn Export.report(self) -> Text {
   var out = "", splits = Tally {}, leaves = Tally {}
@@ -223,18 +223,6 @@ type Tally { half: Size = 0, full: Size = 0 }
 
 Tally is Shown {
   fn text(self) -> Text { "{@half} half, {@full} full precision" }
-}
-
-Drift is Shown {
-  fn text(self) -> Text {
-    moved = if @largest == 0.0 {
-      "none"
-    } else {
-      "largest {@largest} (sample {@worst_sample + 1}), mean {@mean}"
-    }
-
-    "samples: {@samples}, none changed sides\nprediction change: {moved}"
-  }
 }
 
 fn why_full(node: Node, gap: Gap) -> Text {

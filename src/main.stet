@@ -4,6 +4,7 @@ import cli
 import io
 import system
 import ./binary_format
+import ./drifting
 import ./exporting
 import ./models { Model }
 import ./text_format
@@ -50,7 +51,7 @@ fn export(model_path: Path, csv_path: Path, out: Path) {
   exported = exporting.export(
     model,
     read_samples(csv_path, model.features),
-  ) catch exporting.Overflow(e) {
+  ) catch drifting.Overflow(e) {
     fail Refusal { path: model_path, reason: "{e}" }
   }
 
