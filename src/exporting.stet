@@ -10,7 +10,6 @@ import ./models { Model, Node, Tree }
 import ./paths
 import ./rounding { Gap }
 import ./survey
-import ./text_format
 import ./training { Samples }
 
 // `gaps` has one for each node of each tree.
@@ -197,38 +196,4 @@ fn round_node(node: Node, gap: Gap) -> Node {
       :split(feature, :half(rounding.round_threshold(threshold.value(), gap) else return node))
     }
   }
-}
-
-// Lists each node that the file holds at full precision, and then sums up. It counts from 1.
-pub fn Export.report(self) -> Text {
-  var out = "", splits = Tally {}, leaves = Tally {}
-  for index, tree in @model.trees {
-    for at, node in tree.nodes {
-      edit tally = if node is :leaf(_) { leaves } else { splits }
-      if node.number() is :half(_) {
-        tally.half += 1
-        continue
-      }
-
-      tally.full += 1
-      out.add("tree {index + 1}, node {at + 1}: {text_format.node_text(node, @model.features)}")
-      out.add(" keeps full precision: {why_full(node, @gaps[index][at])}\n")
-    }
-  }
-
-  out + "splits: {splits}\nleaves: {leaves}\n{@drift}\nfile: {@file.size} bytes\n"
-}
-
-type Tally { half: Size = 0, full: Size = 0 }
-
-Tally is Shown {
-  fn text(self) -> Text { "{@half} half, {@full} full precision" }
-}
-
-fn why_full(node: Node, gap: Gap) -> Text {
-  if node is :leaf(_) { return "it's too large for a half float" }
-  var limits = List<Text>()
-  if gap.left.is_finite() { limits.push("at least {gap.left}") }
-  if gap.right.is_finite() { limits.push("below {gap.right}") }
-  "no half float is {limits.join(" and ")}"
 }

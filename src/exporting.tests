@@ -1,10 +1,12 @@
 import ./generated { Crowded, Sketch }
 import ./plain
+import ./report
+import ./text_format
 import ./training
 
 fn report_on(model_text: Str, csv_text: Str) -> Text {
   model = text_format.parse(model_text)
-  export(model, training.parse(csv_text, model.features)).report()
+  report.text(export(model, training.parse(csv_text, model.features)))
 }
 
 test "the report names what keeps full precision, and says how far predictions moved" {
@@ -58,14 +60,14 @@ test "an export keeps every rule" (
   expect saved.features == original.features and saved.base == original.base
   expect saved.trees.size == original.trees.size
 
-  report = exported.report()
+  printed = report.text(exported)
   for index, tree in original.trees {
     nodes = saved.trees[index].nodes
     expect nodes.size == tree.nodes.size
     for row in rows { expect plain.path(nodes, row) == plain.path(tree.nodes, row) }
     for at, node in tree.nodes {
       wanted = plain_rounding(tree.nodes, at, rows)
-      expect report.contains("tree {index + 1}, node {at + 1}:") == (wanted is none)
+      expect printed.contains("tree {index + 1}, node {at + 1}:") == (wanted is none)
       if wanted is some(value) {
         expect nodes[at].number() is :half(half) and halves.value(half) == value
       } else {
@@ -74,10 +76,18 @@ test "an export keeps every rule" (
     }
   }
 
-  changes = rows.map(row => (plain.predict(saved, row) - plain.predict(original, row)).abs())
-  expect exported.drift.largest == changes.max()
-  expect exported.drift.worst_sample == changes.find(exported.drift.largest)
-  expect exported.drift.mean == changes.sum() / F64(rows.size)
+  all_nodes = saved.trees.flat_map(tree => tree.nodes)
+  for (kind, is_leaf) in [("splits", false), ("leaves", true)] {
+    of_kind = all_nodes.filter(node => (node is :leaf(_)) == is_leaf)
+    full = of_kind.count(node => node.number() is :full(_))
+    expect printed.lines().has("{kind}: {of_kind.size - full} half, {full} full precision")
+  }
+
+  expect printed.lines().has("samples: {rows.size}, none changed sides")
+  moves = rows.map(row => (plain.predict(saved, row) - plain.predict(original, row)).abs())
+  expect exported.drift.largest == moves.max()
+  expect exported.drift.worst_sample == moves.find(exported.drift.largest)
+  expect exported.drift.mean == moves.sum() / F64(rows.size)
 }
 
 fn plain_rounding(nodes: [Node], at: Int, rows: [[F64; 3]]) -> F64? {

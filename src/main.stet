@@ -7,6 +7,7 @@ import ./binary_format
 import ./drifting
 import ./exporting
 import ./models { Model }
+import ./report
 import ./text_format
 import ./training { Samples }
 
@@ -56,7 +57,7 @@ fn export(model_path: Path, csv_path: Path, out: Path) {
   }
 
   io.save(out, exported.file)
-  io.write_stdout(exported.report())
+  io.write_stdout(report.text(exported))
 }
 
 fn show(path: Path) {

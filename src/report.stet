@@ -1,0 +1,75 @@
+// What an export tells its user. It counts trees and nodes from 1.
+
+import ./exporting { Export }
+import ./models { Node, Tree }
+import ./rounding { Gap }
+import ./text_format
+
+// Lists each node that the file holds at full precision, and then sums up.
+pub fn text(exported: Export) -> Text {
+  claim every index, tree in exported.model.trees { names_full_nodes(result, index, tree.nodes) }
+
+  var out = ""
+  for index, tree in exported.model.trees {
+    invariant every done in 0..index {
+      names_full_nodes(out, done, exported.model.trees[done].nodes)
+    }
+
+    for at, node in tree.nodes {
+      invariant every done in 0..index {
+        names_full_nodes(out, done, exported.model.trees[done].nodes)
+      }
+
+      invariant names_full_nodes(out, index, tree.nodes[..at])
+
+      if node.number() is :half(_) { continue }
+      out.add("tree {index + 1}, node {at + 1}: ")
+      out.add(
+        "{text_format.node_text(node, exported.model.features)} keeps full precision: {why_full(node, exported.gaps[index][at])}\n"
+      )
+    }
+  }
+
+  out + summary(exported)
+}
+
+spec fn names_full_nodes(report: [u8], index: Int, nodes: [Node]) -> Bool {
+  every at, node in nodes {
+    if node.number() is :full(_) { report.contains("tree {index + 1}, node {at + 1}: ") }
+  }
+}
+
+fn summary(exported: Export) -> Text {
+  splits = Tally(exported.model.trees, of_leaves: false)
+  leaves = Tally(exported.model.trees, of_leaves: true)
+  "splits: {splits}\nleaves: {leaves}\n{exported.drift}\nfile: {exported.file.size} bytes\n"
+}
+
+type Tally { half: Int, full: Int }
+
+fn Tally.new(trees: [Tree], of_leaves: Bool) -> Tally {
+  Tally {
+    half: trees.sum(
+      tree => tree.nodes.count(
+        node => (node is :leaf(_)) == of_leaves and node.number() is :half(_)
+      )
+    ),
+    full: trees.sum(
+      tree => tree.nodes.count(
+        node => (node is :leaf(_)) == of_leaves and node.number() is :full(_)
+      )
+    ),
+  }
+}
+
+Tally is Shown {
+  fn text(self) -> Text { "{@half} half, {@full} full precision" }
+}
+
+fn why_full(node: Node, gap: Gap) -> Text {
+  if node is :leaf(_) { return "it's too large for a half float" }
+  var limits = List<Text>()
+  if gap.left.is_finite() { limits.push("at least {gap.left}") }
+  if gap.right.is_finite() { limits.push("below {gap.right}") }
+  "no half float is {limits.join(" and ")}"
+}
