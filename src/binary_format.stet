@@ -35,7 +35,7 @@ pub fn encode(model: Model) -> List<u8> {
 }
 
 pub fn decode(file: [u8]) -> Model fails Damage {
-  claim if succeeds { result.is_valid() }
+  claim if succeeds { result.is_valid() and has_seal(file) }
   claim every model: Model {
     if model.is_valid() and is_sealed(file, model_bytes(model)) { succeeds and result == model }
   }
@@ -55,6 +55,12 @@ pub proof fn reads_back(model: Model) {
 
 // ## The signature and the checksum
 
+// The file begins with the signature, and ends with the checksum of all that's before that.
+spec fn has_seal(file: [u8]) -> Bool {
+  file.size >= signature.size + checksum_size
+    and is_sealed(file, file[signature.size..file.size - checksum_size])
+}
+
 spec fn is_sealed(file: [u8], body: [u8]) -> Bool {
   file.size == signature.size + body.size + checksum_size
     and file[..signature.size] == signature
@@ -73,6 +79,7 @@ fn seal(body: [u8]) -> List<u8> {
 }
 
 fn unseal(file: [u8]) -> [u8] fails Damage {
+  claim succeeds == has_seal(file)
   claim every body: List<u8> {
     if is_sealed(file, body) { succeeds and result == body }
   }

@@ -26,6 +26,10 @@ data Refusal { path: Path, reason: Text }
 
 type OutputIsInput {}
 
+// The only write is `export`'s, which replaces a file all at once.
+claim never uses files except [files.read, io.save]
+claim never uses io.save except [export]
+
 fn main() -> u8 {
   options = cli.read<Options>("halftree") catch e { return cli.report(e) }
   run(options.command) catch failure {
@@ -47,6 +51,35 @@ fn run(command: Command) {
 }
 
 fn export(model_path: Path, csv_path: Path, out: Path) {
+  // Nothing is saved but to OUT, once it's known to be neither input.
+  claim before io.save(path, _, _) {
+    path == out
+      and io.is_same_file(out, model_path) returned false
+      and io.is_same_file(out, csv_path) returned false
+  }
+
+  // What's saved is the export of the model and the samples that were read.
+  claim before io.save(_, bytes, is_durable) {
+    is_durable and any exporting.export(model, samples) returned exported {
+      bytes == exported.file
+        and (any read_model(path) returned model_read {
+          path == model_path and model_read == model
+        })
+        and any read_samples(path, features) returned samples_read {
+          path == csv_path and features == model.features and identical(samples_read, samples)
+        }
+    }
+  }
+
+  // A success has saved the file, and printed that export's report.
+  claim exporting.export.calls.size <= 1
+  claim if succeeds {
+    io.save returned _ and any report.text(reported) returned text {
+      io.printed() == text
+        and any exporting.export(_, _) returned exported { identical(exported, reported) }
+    }
+  }
+
   if io.is_same_file(out, model_path) or io.is_same_file(out, csv_path) { fail OutputIsInput {} }
   model = read_model(model_path)
   exported = exporting.export(
