@@ -61,8 +61,7 @@ pub fn parse(text: Str, features: [Text], block_bytes: Size = 256 * 1024) -> Sam
   claim if succeeds { result.width == features.size and result.is_well_formed() }
 
   // The first block starts right at the header, so no other block can be the one that has it.
-  start =
-    text.skip(if text.starts_with(byte_order_mark) { byte_order_mark.size } else { 0 }, line_ends)
+  start = header_start(text)
   layout = read_header(text[start..], features) catch e { fail e.after(text[..start]) }
   var bounds: List<Int> = [start]
   for offset in split.split_offsets(text.bytes[start..], block_bytes) {
@@ -72,8 +71,11 @@ pub fn parse(text: Str, features: [Text], block_bytes: Size = 256 * 1024) -> Sam
   bounds.push(text.size)
 
   blocks = parallel.filled_by(bounds.size - 1, index => {
-    rows = text[bounds[index]..bounds[index + 1]]
-    layout.read_block(rows, has_header: index == 0) catch e { fail e.after(text[..bounds[index]]) }
+    // A reader drops a byte-order mark at the start of its text, so each later block begins with
+    // the line end before it, which reads as a blank line.
+    from = if index == 0 { start } else { bounds[index] - 1 }
+    rows = text[from..bounds[index + 1]]
+    layout.read_block(rows, has_header: index == 0) catch e { fail e.after(text[..from]) }
   })
 
   if blocks.all(block => block.count == 0) { fail Error { line: 1, problem: :no_samples } }
@@ -82,6 +84,16 @@ pub fn parse(text: Str, features: [Text], block_bytes: Size = 256 * 1024) -> Sam
 
 const byte_order_mark = "\u{feff}"
 const line_ends = ascii_set("\r\n")
+
+// Skips all that a reader would skip before the header.
+fn header_start(text: Str) -> Int {
+  var at = text.skip(0, line_ends)
+  while text[at..].starts_with(byte_order_mark) {
+    at = text.skip(at + byte_order_mark.size, line_ends)
+  }
+
+  at
+}
 
 // Turns a line within a part of the text into a line of the whole.
 fn Error.after(self, skipped: Str) -> Error { Error { ..self, line: @line + skipped.count("\n") } }

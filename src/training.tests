@@ -32,6 +32,14 @@ test "the first bad row is reported at its line" {
   expect read("{start}3,4,\"x\n") fails Error { line: 6, problem: :syntax(:unclosed_quote) }
 }
 
+test "a byte-order mark after the header is part of its cell" {
+  expect read("a,b\n1,2\n\u{feff}3,4\n") fails Error { line: 3, problem: :bad_number("a") }
+}
+
+test "a byte-order mark among the blank lines before the header is ignored" {
+  expect read("\n\u{feff}\n\na,b\n1,2\n") == [2.0, 1.0]
+}
+
 test "any values read back exactly" (pairs: List<(F64, F64)>) {
   rows = pairs.filter(((b, a)) => a.is_finite() and b.is_finite())
   var text = "a,b\n0,0\n", expected: List<F64> = [0.0, 0.0]
@@ -41,4 +49,73 @@ test "any values read back exactly" (pairs: List<(F64, F64)>) {
   }
 
   expect read(text) == expected
+}
+
+// Cells of an ignored column, which could be taken for the end of a row or for another row.
+table Note  | text: Str {
+  empty     | ""
+  word      | "café"
+  comma     | `"1,2"`
+  quote     | `"5"" disk"`
+  false_row | "\"\n7,8,\r\n\""
+}
+
+table Ending | text: Str {
+  lf         | "\n"
+  crlf       | "\r\n"
+  blank_line | "\n\n"
+  blank_crlf | "\r\n\r\n"
+}
+
+type BlockBytes = Int where 1 <= it <= 40
+
+test "each row is read once and in order, wherever the blocks end" (
+  rows: List<(Ending, Note)>,
+  last: Ending?,
+  block_bytes: BlockBytes,
+) {
+  var text = "a,note,b\n0,,0.5", expected: List<F64> = [0.5, 0.0]
+  for index, (ending, note) in rows {
+    text.add("{ending.text}{index + 1},{note.text},{index + 1}.5")
+    expected.extend([F64(index) + 1.5, F64(index + 1)])
+  }
+
+  expect outcome(text + (last?.text else ""), ["b", "a"], block_bytes) == :read(expected)
+}
+
+type Outcome = read(List<F64>) | refused(Error)
+
+fn outcome(text: Str, features: [Text], block_bytes: Size) -> Outcome {
+  samples = parse(text, features, block_bytes) catch e { return :refused(e) }
+  :read(samples.blocks.flat_map(block => block.values))
+}
+
+table Piece | text: Str {
+  row       | "1,2\n"
+  digit     | "3"
+  comma     | ","
+  quote     | "\""
+  space     | " "
+  lf        | "\n"
+  cr        | "\r"
+  mark      | "\u{feff}"
+}
+
+test "where the blocks end never changes what's read or refused" {
+  for first in Piece.all {
+    for second in Piece.all {
+      for third in Piece.all {
+        for fourth in Piece.all {
+          pieces = [first, second, third, fourth].map(piece => piece.text).join("")
+          for text in [
+            "a,b\n1,2\n{pieces}4,5\n6,7\n",
+            "a,b\n1,{pieces}\n6,7\n",
+            "{pieces}a,b\n1,2\n",
+          ] {
+            expect (text, outcome(text, ["a"], 1)) == (text, outcome(text, ["a"], 1000))
+          }
+        }
+      }
+    }
+  }
 }
