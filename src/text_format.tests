@@ -101,3 +101,19 @@ test "any model that's accepted is valid" (lines: List<Line>) {
   model = parse("feature a\ntree\n" + lines.map(line => line.text).join("\n")) catch _ { return }
   expect model.is_valid()
 }
+
+test "a name that's valid reads back from its split, however much it looks like syntax" {
+  pieces = ["", "a", " ", "\t", "#", "<=", "1", "é"]
+  last = each("", "<=", " 1")
+  for first in pieces {
+    for second in pieces {
+      for third in pieces {
+        name = "{first}{second}{third}{last}"
+        if not models.is_feature_name(name) { continue }
+        nodes: List<Node> = [:split(0, full(2.5)), :leaf(full(1.0)), :leaf(full(2.0))]
+        model = Model { features: [name], base: Full(0.0), trees: [Tree { nodes }] }
+        expect parse(print(model)) == model
+      }
+    }
+  }
+}
