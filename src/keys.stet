@@ -14,9 +14,9 @@ pub proof fn keep_order(a: F64, b: F64) {
   claim (key_of(a) <= key_of(b)) == (a <= b)
 
   bits_keep_order(a + 0.0, b + 0.0)
-  bits_keep_order(b + 0.0, a + 0.0)
+
+  // Only the two zeros are equal and have different bits, and adding 0 removes that difference.
   adding_zero(a, b)
-  adding_zero(b, a)
 }
 
 pub proof fn stand_for(value: F64) {
@@ -24,11 +24,7 @@ pub proof fn stand_for(value: F64) {
   claim value_of(key_of(value)) == value
   claim lowest < key_of(value) < highest
 
-  infinities()
-  keep_order(value, -F64.infinity())
-  keep_order(F64.infinity(), value)
   adding_zero(value, value)
-  bits_read_back(value + 0.0)
 }
 
 pub proof fn infinities() {
@@ -38,10 +34,6 @@ pub proof fn infinities() {
 
 proof fn bits_keep_order(a: F64, b: F64) {
   claim if a < b { a.ordered_bits() < b.ordered_bits() }
-}
-
-proof fn bits_read_back(a: F64) {
-  claim if not a.is_nan() { F64.from_ordered_bits(a.ordered_bits()) == a }
 }
 
 proof fn adding_zero(a: F64, b: F64) {

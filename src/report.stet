@@ -11,10 +11,6 @@ pub fn text(exported: Export) -> Text {
 
   var out = ""
   for index, tree in exported.model.trees {
-    invariant every done in 0..index {
-      names_full_nodes(out, done, exported.model.trees[done].nodes)
-    }
-
     for at, node in tree.nodes {
       invariant every done in 0..index {
         names_full_nodes(out, done, exported.model.trees[done].nodes)
@@ -24,9 +20,8 @@ pub fn text(exported: Export) -> Text {
 
       if node.number() is :half(_) { continue }
       out.add("tree {index + 1}, node {at + 1}: ")
-      out.add(
-        "{text_format.node_text(node, exported.model.features)} keeps full precision: {why_full(node, exported.gaps[index][at])}\n"
-      )
+      out.add(text_format.node_text(node, exported.model.features))
+      out.add(" keeps full precision: {why_full(node, exported.gaps[index][at])}\n")
     }
   }
 

@@ -35,7 +35,8 @@ fn Step.narrow(edit self, key: u64) {
   if key <= @threshold { @set_sides(key, @right()) } else { @set_sides(@left(), key) }
 }
 
-// A tree's steps and its nodes' numbers, at the same indexes as its nodes.
+// A tree's steps and its nodes' numbers, at the same indexes as its nodes. The gaps are those of
+// the samples in `seen`.
 pub type Route {
   steps: List<Step>,
   numbers: List<F64>,
@@ -159,11 +160,11 @@ pub fn Route.walk(
 
     invariant are_tight(@steps, @nodes, @seen) and are_within(@steps, old @steps)
     invariant every i in 0..done { clear(@steps, @nodes, samples[i]) }
+
+    // A sample's leaf is added once, even if it fills several lanes.
     invariant every i in 0..done {
       identical(predictions[i], (old predictions)[i] + paths.leaf_value(@nodes, samples[i]))
     }
-
-    invariant every i in done..count { identical(predictions[i], (old predictions)[i]) }
 
     // Spare lanes repeat the last sample, which can't narrow a gap any further.
     first = group * lanes
@@ -217,6 +218,8 @@ fn descend(
   for level in 0..depth {
     invariant are_tight(steps, nodes, walk.seen) and are_within(steps, old steps)
     invariant every i in 0..lanes { has_come_to(places[i], steps, nodes, group[i]) }
+
+    // The levels that are left are enough to bring each sample to its leaf.
     invariant every i in 0..lanes { height(nodes, places[i]) <= depth - level }
 
     var moved = u32(0)

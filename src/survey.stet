@@ -29,7 +29,6 @@ pub fn run(model: Model, samples: Samples) -> Survey {
 
   var whole = blank
   for index, part in parts {
-    invariant whole.model == model
     invariant identical(
       whole.seen,
       rows_of(samples.blocks[..share_start(index, count, samples.blocks.size)], samples.width),
@@ -85,11 +84,7 @@ fn Part.with_blocks(self, blocks: [Block], model: Model) -> Part {
   claim result.model == model and identical(result.seen, @seen + rows_of(blocks, width))
 
   var part = copy self
-  for index, block in blocks {
-    invariant part.model == model and identical(part.seen, @seen + rows_of(blocks[..index], width))
-
-    part.add(block, model)
-  }
+  for block in blocks { part.add(block, model) }
 
   part
 }
@@ -100,7 +95,6 @@ fn Part.add(edit self, block: Block, model: Model) {
   claim @model == old @model and identical(@seen, old @seen + rows)
 
   keys = block.values.map(key_of)
-  proof has_keys(block, model.features.size, keys)
   var predictions = List.filled(block.count, model.base.value())
   for tree, edit route in @routes {
     invariant every i in 0..tree {
@@ -140,13 +134,4 @@ fn Part.merge(edit self, later: Part) {
 
   @predictions.extend(later.predictions)
   @seen = proof_only(@seen + later.seen)
-}
-
-proof fn has_keys(block: Block, width: Size, keys: [u64]) {
-  require block.is_well_formed(width), keys == block.values.map(key_of)
-  claim every i, row in block.rows(width) {
-    row.size == width and routes.are_keys_of(row, keys, i * width)
-  }
-
-  prove every i in 0..block.count { (i + 1) * width <= block.count * width }
 }

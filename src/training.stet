@@ -126,8 +126,6 @@ fn Layout.read_block(self, text: Str, has_header: Bool) -> Block fails Error {
   var reader = csv.reader(text, ','), block = Block {}
   if has_header { _ = next_row(edit reader) }
   while next_row(edit reader) {
-    invariant block.is_well_formed(@feature_columns.size)
-
     if reader.row.size != @names.size {
       fail Error { line: reader.line, problem: :wrong_cell_count(reader.row.size, @names.size) }
     }

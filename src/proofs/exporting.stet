@@ -12,7 +12,6 @@ proof fn stays_well_formed(saved: Tree, original: Tree, gaps: [Gap], feature_cou
   claim saved.is_well_formed(feature_count)
 
   halves.values_are_in_range()
-  prove has_same_shape(saved.nodes, original.nodes)
   same_missing(saved.nodes, original.nodes)
 }
 

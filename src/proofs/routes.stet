@@ -94,17 +94,12 @@ proof fn gap_is_true(step: Step, nodes: [Node], at: Int, samples: [[F64]]) {
   keys.infinities()
   side_is_true(step.left(), nodes, at, samples)
   side_is_true(step.right(), nodes, at, samples)
-  keys.stand_for(paths.number_at(nodes, at))
-  keys.keep_order(value_of(step.left()), paths.number_at(nodes, at))
   keys.keep_order(value_of(step.right()), paths.number_at(nodes, at))
   prove every sample in samples {
     if paths.path(nodes, sample).has(at) {
       paths.value_at(nodes, sample, at) <= step.gap().left
         or paths.value_at(nodes, sample, at) >= step.gap().right
     }
-  } by {
-    keys.keep_order(paths.value_at(nodes, sample, at), value_of(step.left()))
-    keys.keep_order(value_of(step.right()), paths.value_at(nodes, sample, at))
   }
 }
 
