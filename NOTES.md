@@ -20,6 +20,8 @@
 4. The binary file reads back as the same trees, features and bits, and a damaged one is refused.
 5. The report says how far my predictions really moved.
 6. An export never harms my inputs, and never leaves half a file.
+7. A leaf becomes the nearest half float, or else I'm told. The base, the features and the trees'
+   shapes don't change.
 
 ## Other rules
 - A threshold may equal the largest value that goes left, but not the smallest that goes right.
@@ -29,7 +31,8 @@
 - An infinity is never chosen as a threshold.
 - A model with no trees, a CSV with no samples, and a prediction that overflows 64 bits are refused.
 - A feature's name can't hold a control character or ` <= `, or end in ` <=`.
-- In the CSV, blank lines and the spaces around a name or a number are ignored.
+- In the CSV, blank lines and the spaces around a name or a number are ignored. A byte-order
+  mark is ignored before the header, and anywhere else is part of its cell.
 - An export replaces an existing output file, unless that's one of its inputs. The report is printed
   after the file is saved.
 - `show` stops indenting at 32 levels.
