@@ -46,12 +46,12 @@ pub fn export(original: Model, samples: Samples) -> Export fails Overflow {
   rounded = round_model(original, before.gaps, proof_only(samples.rows()))
   file = binary_format.encode(rounded)
 
-  // The rounded model is valid, so the round trip's proof applies to it.
-  prove binary_format.decode(file) == rounded
-
-  // From here on, everything is about the bytes that will be saved. The two checks are a safety
-  // net, which no proof relies on.
+  // From here on, everything is about the bytes that will be saved. The two panics are a safety
+  // net, since the claims of `round_model` and the round trip rule both out.
   model = binary_format.decode(file) catch _ { panic("the exported model doesn't read back") }
+
+  // The rounded model is valid, so the round trip's proof applies to it.
+  prove model == rounded
   after = survey.run(model, samples)
   prove every index, tree in original.trees {
     every at, node in model.trees[index].nodes {
