@@ -24,6 +24,11 @@ ln -s csv link
 expect_exit 2 export model csv link
 grep -q 'OUT is one of the inputs' stderr
 
+# The report goes to standard output, so the model can't.
+expect_exit 2 export model csv /dev/stdout
+grep -q 'OUT is standard output' stderr
+[ ! -s stdout ]
+
 head -c 20 out > short
 expect_exit 1 show short
 grep -q 'damaged' stderr
