@@ -26,6 +26,9 @@ data Refusal { path: Path, reason: Text }
 
 type OutputIsInput {}
 
+fn standard_output() -> Path { "/dev/stdout" }
+fn nowhere() -> Path { "/dev/null" }
+
 // The only write is `export`'s, which replaces a file all at once.
 claim never uses files except [files.read, io.save]
 claim never uses io.save except [export]
@@ -56,6 +59,12 @@ fn export(model_path: Path, csv_path: Path, out: Path) {
     path == out
       and io.is_same_file(out, model_path) returned false
       and io.is_same_file(out, csv_path) returned false
+  }
+
+  // The model and the report never go to one place, unless both are thrown away.
+  claim before io.save(path, _, _) {
+    io.is_same_file(path, standard_output()) returned false
+      or io.is_same_file(path, nowhere()) returned true
   }
 
   // What's saved is the export of the model and the samples that were read.

@@ -24,10 +24,18 @@ ln -s csv link
 expect_exit 2 export model csv link
 grep -q 'OUT is one of the inputs' stderr
 
-# The report goes to standard output, so the model can't.
-expect_exit 2 export model csv /dev/stdout
+# The report goes to standard output, so the model can't, by any name, unless both are thrown away.
+ln -s stdout stdout_link
+for name in /dev/stdout /dev/fd/1 stdout stdout_link; do
+  expect_exit 2 export model csv "$name"
+  grep -q 'OUT is standard output' stderr
+  [ ! -s stdout ]
+done
+
+"$PROGRAM" export model csv /dev/stdout 2> stderr | cat > through_pipe
 grep -q 'OUT is standard output' stderr
-[ ! -s stdout ]
+[ ! -s through_pipe ]
+"$PROGRAM" export model csv /dev/null > /dev/null
 
 head -c 20 out > short
 expect_exit 1 show short
