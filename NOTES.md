@@ -33,6 +33,7 @@
 - A feature's name can't hold a control character or ` <= `, or end in ` <=`.
 - In the CSV, blank lines and the spaces around a name or a number are ignored. A byte-order
   mark is ignored before the header, and anywhere else is part of its cell.
-- An export replaces an existing output file, unless that's one of its inputs. The report is printed
-  after the file is saved.
+- An export replaces an existing output file. The report is printed after the file is saved.
+- OUT is refused if it's one of the inputs, or is where the report goes, as /dev/stdout is. Both the
+  model and the report may go to /dev/null.
 - `show` stops indenting at 32 levels.

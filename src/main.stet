@@ -24,7 +24,10 @@ Options is cli.Cli { command as "COMMAND" }
 // An input that was read, but can't be used.
 data Refusal { path: Path, reason: Text }
 
-type OutputIsInput {}
+table Clash | message: LogLine {
+  input     | "OUT is one of the inputs"
+  report    | "OUT is standard output, where the report goes"
+}
 
 fn standard_output() -> Path { "/dev/stdout" }
 fn nowhere() -> Path { "/dev/null" }
@@ -38,7 +41,7 @@ fn main() -> u8 {
   run(options.command) catch failure {
     return match failure {
       Refusal(e) => io.report(1, "halftree: {e.path}: {system.unquoted_line(e.reason)}")
-      OutputIsInput(_) => cli.report(cli.invalid("halftree", "OUT is one of the inputs"))
+      Clash(clash) => cli.report(cli.invalid("halftree", clash.message))
       io.Error(e) => io.report(2, "halftree: {e}")
     }
   }
@@ -89,7 +92,11 @@ fn export(model_path: Path, csv_path: Path, out: Path) {
     }
   }
 
-  if io.is_same_file(out, model_path) or io.is_same_file(out, csv_path) { fail OutputIsInput {} }
+  if io.is_same_file(out, model_path) or io.is_same_file(out, csv_path) { fail Clash.input }
+  if io.is_same_file(out, standard_output()) and not io.is_same_file(out, nowhere()) {
+    fail Clash.report
+  }
+
   model = read_model(model_path)
   exported = exporting.export(
     model,
