@@ -6,6 +6,7 @@ import math
 import os
 import random
 import re
+import resource
 import struct
 import subprocess
 import zlib
@@ -138,7 +139,28 @@ def check_many_features():
     assert read_back() == (names, [[(99_999, 2050), (None, 1), (None, 2)]])
 
 
+# Exports 380 MB of one row. Returns the result and its processor time, which a busy machine changes little.
+def export_repeated(row):
+    with open("model", "w") as out:
+        out.write("feature a\ntree\nleaf 1\n")
+    with open("csv", "w") as out:
+        out.write("note,a\n")
+        out.writelines(["x" * 1000 + row + "\n"] * 380_000)
+    before = resource.getrusage(resource.RUSAGE_CHILDREN).ru_utime
+    result = subprocess.run([os.environ["PROGRAM"], "export", "model", "csv", "out"], capture_output=True, text=True)
+    return result, resource.getrusage(resource.RUSAGE_CHILDREN).ru_utime - before
+
+
+def check_refusal_is_quick():
+    exported, export_seconds = export_repeated(",1")
+    assert exported.returncode == 0
+    refused, seconds = export_repeated(",")
+    assert (refused.returncode, refused.stderr) == (1, "halftree: csv: line 2: expected a finite number for 'a'\n")
+    assert seconds < 3 * export_seconds + 0.5, f"refused in {seconds:.1f} s, but exported in {export_seconds:.1f} s"
+
+
 check_against_plain_version()
 check_many_samples()
 check_deep_tree()
 check_many_features()
+check_refusal_is_quick()
