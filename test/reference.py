@@ -154,9 +154,14 @@ def export_repeated(row):
 def check_refusal_is_quick():
     exported, export_seconds = export_repeated(",1")
     assert exported.returncode == 0
-    refused, seconds = export_repeated(",")
-    assert (refused.returncode, refused.stderr) == (1, "halftree: csv: line 2: expected a finite number for 'a'\n")
-    assert seconds < 3 * export_seconds + 0.5, f"refused in {seconds:.1f} s, but exported in {export_seconds:.1f} s"
+    for row, message in [
+        (",", "expected a finite number for 'a'"),
+        (",1,2", "expected 2 cells, but found 3"),
+        ('"",1', "an unquoted cell contains a quote"),
+    ]:
+        refused, seconds = export_repeated(row)
+        assert (refused.returncode, refused.stderr) == (1, f"halftree: csv: line 2: {message}\n")
+        assert seconds < 3 * export_seconds + 0.5, f"{message}: {seconds:.1f} s, against {export_seconds:.1f} s"
 
 
 check_against_plain_version()
