@@ -75,12 +75,18 @@ pub fn parse(text: Str, features: [Text], block_bytes: Size = 256 * 1024) -> Sam
     // the line end before it, which reads as a blank line.
     from = if index == 0 { start } else { bounds[index] - 1 }
     rows = text[from..bounds[index + 1]]
-    layout.read_block(rows, has_header: index == 0) catch e { fail e.after(text[..from]) }
-  })
+    layout.read_block(rows, has_header: index == 0) catch error { fail BadBlock { from, error } }
+  }) catch first {
+    fail first.error.after(text[..first.from])
+  }
 
   if blocks.all(block => block.count == 0) { fail Error { line: 1, problem: :no_samples } }
   Samples { width: features.size, blocks }
 }
+
+// An error whose line counts from the block's start. Many blocks may fail, so the lines before a
+// block are counted only for the one that's reported.
+type BadBlock { from: Int, error: Error }
 
 const byte_order_mark = "\u{feff}"
 const line_ends = ascii_set("\r\n")
