@@ -50,6 +50,14 @@ fn main() -> u8 {
 }
 
 fn run(command: Command) {
+  // Each operand keeps its role.
+  claim before export(model_path, csv_path, out_path) {
+    command is :export(model, csv, out)
+      and model_path == model.path()
+      and csv_path == csv.path()
+      and out_path == out.path()
+  }
+
   match command {
     :export(model, csv, out) => export(model.path(), csv.path(), out.path())
     :show(file) => show(file.path())
@@ -118,6 +126,13 @@ fn show(path: Path) {
 fn read_model(path: Path) -> Model {
   claim if succeeds { result.is_well_formed() }
 
+  // It's all that the parser made of the whole file.
+  claim if succeeds {
+    any text_format.parse(contents) returned model {
+      result == model and read_text(path) returned contents
+    }
+  }
+
   text = read_text(path)
   text_format.parse(text) catch e { fail Refusal { path, reason: "{e}" } }
 }
@@ -125,10 +140,21 @@ fn read_model(path: Path) -> Model {
 fn read_samples(path: Path, features: [Text]) -> Samples {
   claim if succeeds { result.is_well_formed() }
 
+  // They're all that the parser made of the whole file.
+  claim if succeeds {
+    any training.parse(contents, names, _) returned samples {
+      identical(result, samples) and names == features and read_text(path) returned contents
+    }
+  }
+
   text = read_text(path)
   training.parse(text, features) catch e { fail Refusal { path, reason: "{e}" } }
 }
 
 fn read_text(path: Path) -> Text {
+  claim if succeeds {
+    any io.read(source, _) returned bytes { source == path and result.bytes == bytes }
+  }
+
   io.read(path).into_text() else fail Refusal { path, reason: "the file isn't UTF-8 text" }
 }
