@@ -1,7 +1,8 @@
 // The compact model file. README.md gives its layout.
 //
 // Each part has a spec function that gives its bytes. Its writer claims to append those, and its
-// reader claims that if they come next, it returns the same value and moves past them.
+// reader claims that if they come next, it returns the same value and moves past them. The splits'
+// sides for missing values come after all the trees, so a tree is first read without them.
 
 must only panic explicitly
 
@@ -9,11 +10,14 @@ import crc
 import cursor
 import half { F16 }
 import leb128
-import ./models { Full, Model, Node, Number, Tree }
+import ./models { Full, Model, Node, Number, Side, Tree }
 
-// The last byte is the format's version.
-const signature: [u8] = "HTR\u{1}"
+// The signature is followed by a byte for the version. Only version 2 holds the splits' sides.
+const signature: [u8] = "HTR"
+const header_size = 4
 const checksum_size = 4
+
+type Version = u8 where 1 <= it <= 2
 
 pub table Damage | message: Str {
   not_a_model    | "this isn't a compact model, or is from another version"
@@ -27,74 +31,87 @@ Damage is Shown {
 }
 
 pub fn encode(model: Model) -> List<u8> {
-  claim is_sealed(result, model_bytes(model))
+  claim is_sealed(result, version_of(model), model_bytes(model))
 
   var body = List<u8>()
   put_model(edit body, model)
-  seal(body)
+  seal(version_of(model), body)
 }
 
 pub fn decode(file: [u8]) -> Model fails Damage {
   claim if succeeds { result.is_valid() and has_seal(file) }
   claim every model: Model {
-    if model.is_valid() and is_sealed(file, model_bytes(model)) { succeeds and result == model }
+    if model.is_valid() and is_sealed(file, version_of(model), model_bytes(model)) {
+      succeeds and result == model
+    }
   }
 
-  var input = cursor.new(unseal(file))
-  model = read_model(edit input) catch _ { fail :bad_layout }
+  (version, body) = unseal(file)
+  var input = cursor.new(body)
+  model = read_model(edit input, version) catch _ { fail :bad_layout }
   if not input.is_at_end() { fail :bad_layout }
   if not model.is_valid() { fail :bad_model }
   model
 }
 
-// Reading the file back gives the same trees, features and bits.
+// Reading the file back gives the same trees, features, sides and bits.
 pub proof fn reads_back(model: Model) {
   require model.is_valid()
   claim decode(encode(model)) == model
 }
 
-// ## The signature and the checksum
+// ## The header and the checksum
 
-// The file begins with the signature, and ends with the checksum of all that's before that.
-spec fn has_seal(file: [u8]) -> Bool {
-  file.size >= signature.size + checksum_size
-    and is_sealed(file, file[signature.size..file.size - checksum_size])
+fn version_of(model: Model) -> Version {
+  names_a_side = model.trees.any(tree => tree.nodes.any(node => node.missing_side() is not none))
+  if names_a_side { 2 } else { 1 }
 }
 
-spec fn is_sealed(file: [u8], body: [u8]) -> Bool {
-  file.size == signature.size + body.size + checksum_size
+// The file begins with a known header, and ends with the checksum of all that's before that.
+spec fn has_seal(file: [u8]) -> Bool {
+  file.size >= header_size + checksum_size
+    and Version.of(file[signature.size]) is some(version)
+    and is_sealed(file, version, file[header_size..file.size - checksum_size])
+}
+
+spec fn is_sealed(file: [u8], version: Version, body: [u8]) -> Bool {
+  file.size == header_size + body.size + checksum_size
     and file[..signature.size] == signature
-    and file[signature.size..file.size - checksum_size] == body
+    and file[signature.size] == version
+    and file[header_size..file.size - checksum_size] == body
     and file.load_le32(file.size - checksum_size)
       == crc.crc32_of(0, file[..file.size - checksum_size])
 }
 
-fn seal(body: [u8]) -> List<u8> {
-  claim is_sealed(result, body)
+fn seal(version: Version, body: [u8]) -> List<u8> {
+  claim is_sealed(result, version, body)
 
   var file = copy signature
+  file.push(version)
   file.extend(body)
   file.put_le32(crc.crc32(0, file))
   file
 }
 
-fn unseal(file: [u8]) -> [u8] fails Damage {
+fn unseal(file: [u8]) -> (Version, [u8]) fails Damage {
   claim succeeds == has_seal(file)
-  claim every body: List<u8> {
-    if is_sealed(file, body) { succeeds and result == body }
-  }
+  claim if succeeds { is_sealed(file, result.0, result.1) }
 
-  if not file.starts_with(signature) { fail :not_a_model }
+  if file.size < header_size or not file.starts_with(signature) { fail :not_a_model }
+  version = Version.of(file[signature.size]) else fail :not_a_model
   end = file.size - checksum_size
-  if end < signature.size { fail :bad_checksum }
+  if end < header_size { fail :bad_checksum }
   if file.load_le32(end) != crc.crc32(0, file[..end]) { fail :bad_checksum }
-  file[signature.size..end]
+  (version, file[header_size..end])
 }
 
 // ## The model
 
 spec fn model_bytes(model: Model) -> List<u8> {
-  full_bytes(model.base) + names_bytes(model.features) + trees_bytes(model.trees)
+  full_bytes(model.base)
+    + names_bytes(model.features)
+    + trees_bytes(model.trees)
+    + if version_of(model) == 2 { sides_bytes(sides_of(model.trees)) } else { [] }
 }
 
 fn put_model(edit out: List<u8>, model: Model) {
@@ -103,18 +120,24 @@ fn put_model(edit out: List<u8>, model: Model) {
   put_full(edit out, model.base)
   put_names(edit out, model.features)
   put_trees(edit out, model.trees)
+  if version_of(model) == 2 { put_sides(edit out, list_sides(model.trees)) }
 }
 
-fn read_model(edit input: cursor.Cursor) -> Model {
+fn read_model(edit input: cursor.Cursor, version: Version) -> Model {
   claim every model: Model {
-    if (old input.rest).starts_with(model_bytes(model)) {
+    if version == version_of(model) and (old input.rest).starts_with(model_bytes(model)) {
       succeeds and result == model and old input.rest == model_bytes(model) + input.rest
     }
   }
 
   base = read_full(edit input)
   features = read_names(edit input)
-  Model { features, base, trees: read_trees(edit input) }
+  var trees = read_trees(edit input)
+  if version == 2 {
+    set_sides(edit trees, read_sides(edit input, list_sides(trees).size))
+  }
+
+  Model { features, base, trees }
 }
 
 // ## The features' names
@@ -190,7 +213,9 @@ fn put_trees(edit out: List<u8>, trees: [Tree]) {
 fn read_trees(edit input: cursor.Cursor) -> List<Tree> {
   claim every trees: List<Tree> {
     if (old input.rest).starts_with(trees_bytes(trees)) {
-      succeeds and result == trees and old input.rest == trees_bytes(trees) + input.rest
+      succeeds
+        and result == trees.map(bare_tree)
+        and old input.rest == trees_bytes(trees) + input.rest
     }
   }
 
@@ -200,8 +225,9 @@ fn read_trees(edit input: cursor.Cursor) -> List<Tree> {
     invariant every trees: List<Tree> {
       if (old input.rest).starts_with(trees_bytes(trees)) {
         count == trees.size
-          and found == trees[..i]
-          and old input.rest == leb128.encoding(count) + found.flat_map(tree_bytes) + input.rest
+          and found == trees[..i].map(bare_tree)
+          and old input.rest
+            == leb128.encoding(count) + trees[..i].flat_map(tree_bytes) + input.rest
       }
     }
 
@@ -230,7 +256,7 @@ fn put_tree(edit out: List<u8>, tree: Tree) {
 fn read_tree(edit input: cursor.Cursor) -> Tree {
   claim every tree: Tree {
     if (old input.rest).starts_with(tree_bytes(tree)) {
-      succeeds and result == tree and old input.rest == tree_bytes(tree) + input.rest
+      succeeds and result == bare_tree(tree) and old input.rest == tree_bytes(tree) + input.rest
     }
   }
 
@@ -240,8 +266,9 @@ fn read_tree(edit input: cursor.Cursor) -> Tree {
     invariant every tree: Tree {
       if (old input.rest).starts_with(tree_bytes(tree)) {
         count == tree.nodes.size
-          and nodes == tree.nodes[..i]
-          and old input.rest == leb128.encoding(count) + nodes.flat_map(node_bytes) + input.rest
+          and nodes == tree.nodes[..i].map(bare_node)
+          and old input.rest
+            == leb128.encoding(count) + tree.nodes[..i].flat_map(node_bytes) + input.rest
       }
     }
 
@@ -258,7 +285,7 @@ fn read_tree(edit input: cursor.Cursor) -> Tree {
 fn tag_of(node: Node) -> u64 {
   kind = match node {
     :leaf(_) => 0
-    :split(feature, _) => feature + 1
+    :split(feature, _, _) => feature + 1
   }
 
   u64(2 * kind + if node.number() is :full(_) { 1 } else { 0 })
@@ -281,14 +308,14 @@ fn put_node(edit out: List<u8>, node: Node) {
 fn read_node(edit input: cursor.Cursor) -> Node {
   claim every node: Node {
     if (old input.rest).starts_with(node_bytes(node)) {
-      succeeds and result == node and old input.rest == node_bytes(node) + input.rest
+      succeeds and result == bare_node(node) and old input.rest == node_bytes(node) + input.rest
     }
   }
 
   tag = input.varint()
   number = read_number(edit input, is_full: tag % 2 == 1)
   if tag < 2 { return :leaf(number) }
-  :split(Size.of(Int(tag / 2) - 1) else fail Damage.bad_layout, number)
+  :split(Size.of(Int(tag / 2) - 1) else fail Damage.bad_layout, number, none)
 }
 
 spec fn number_bytes(number: Number) -> List<u8> {
@@ -324,4 +351,106 @@ fn read_full(edit input: cursor.Cursor) -> Full {
   }
 
   Full { bits: input.le64() }
+}
+
+// ## The splits' sides for missing values
+
+spec fn bare_tree(tree: Tree) -> Tree { Tree { nodes: tree.nodes.map(bare_node) } }
+
+spec fn bare_node(node: Node) -> Node {
+  if node is :split(feature, threshold, _) { :split(feature, threshold, none) } else { node }
+}
+
+// There's one for each split, in order.
+spec fn sides_of(trees: [Tree]) -> [Side?] { trees.flat_map(tree => sides_in(tree.nodes)) }
+
+spec fn sides_in(nodes: [Node]) -> [Side?] {
+  nodes.flat_map(node => if node is :split(_, _, missing) { [missing] } else { [] })
+}
+
+fn list_sides(trees: [Tree]) -> List<Side?> {
+  claim result == sides_of(trees)
+
+  var sides = List<Side?>()
+  for tree in trees {
+    for node in tree.nodes {
+      if node is :split(_, _, missing) { sides.push(missing) }
+    }
+  }
+
+  sides
+}
+
+fn set_sides(edit trees: [Tree], sides: [Side?]) {
+  claim every original: List<Tree> {
+    if old trees == original.map(bare_tree) and sides == sides_of(original) { trees == original }
+  }
+
+  var next = 0
+  for edit tree in trees {
+    for edit node in tree.nodes {
+      :split(feature, threshold, _) = node else continue
+      missing = sides.get(next) else panic("a side was read for each split")
+      node = :split(feature, threshold, missing)
+      next += 1
+    }
+  }
+}
+
+// Four sides fill a byte, from its low end.
+spec fn sides_bytes(sides: [Side?]) -> List<u8> {
+  range_list(0, sides.size.ceil_div(4)).map(
+    at => u8(
+      code_at(sides, 4 * at)
+        + 4 * code_at(sides, 4 * at + 1)
+        + 16 * code_at(sides, 4 * at + 2)
+        + 64 * code_at(sides, 4 * at + 3)
+    )
+  )
+}
+
+spec fn code_at(sides: [Side?], at: Int) -> Int {
+  if at < 0 or at >= sides.size { 0 } else { code_of(sides[at]) }
+}
+
+table code_of(missing: Side?) -> u8 {
+  none         => 0
+  some(:left)  => 1
+  some(:right) => 2
+}
+
+fn put_sides(edit out: List<u8>, sides: [Side?]) {
+  claim out == old out + sides_bytes(sides)
+
+  for group in sides.chunks(4) {
+    var byte = u8(0)
+    for place, side in group { byte |= code_of(side) << (2 * place) }
+    out.push(byte)
+  }
+}
+
+fn read_sides(edit input: cursor.Cursor, count: Size) -> List<Side?> {
+  claim every sides: List<Side?> {
+    if count == sides.size and (old input.rest).starts_with(sides_bytes(sides)) {
+      succeeds and result == sides and old input.rest == sides_bytes(sides) + input.rest
+    }
+  }
+
+  bytes = input.bytes(count.ceil_div(4))
+  var sides = List<Side?>()
+  for at in 0..4 * bytes.size {
+    code = (bytes[at / 4] >> (2 * (at % 4))) & 3
+    if at < count { sides.push(side_of(code)) } else if code != 0 { fail Damage.bad_layout }
+  }
+
+  sides
+}
+
+fn side_of(code: u8) -> Side? fails Damage {
+  match code {
+    0 => none
+    1 => :left
+    2 => :right
+    else => fail :bad_layout
+  }
 }

@@ -32,7 +32,7 @@ pub fn export(original: Model, samples: Samples) -> Export fails Overflow {
   claim if succeeds {
     every index, tree in original.trees {
       every at, node in result.model.trees[index].nodes {
-        if node is :split(_, :full(_)) { needs_full_precision(tree.nodes, at, samples.rows()) }
+        if node is :split(_, :full(_), _) { needs_full_precision(tree.nodes, at, samples.rows()) }
       }
     }
   }
@@ -55,7 +55,7 @@ pub fn export(original: Model, samples: Samples) -> Export fails Overflow {
   after = survey.run(model, samples)
   prove every index, tree in original.trees {
     every at, node in model.trees[index].nodes {
-      if node is :split(_, :full(_)) { needs_full_precision(tree.nodes, at, samples.rows()) }
+      if node is :split(_, :full(_), _) { needs_full_precision(tree.nodes, at, samples.rows()) }
     }
   } by {
     full_is_needed(model.trees[index].nodes, tree.nodes, before.gaps[index], samples.rows())
@@ -123,21 +123,22 @@ spec fn is_rounded_tree(saved: [Node], original: [Node], gaps: [Gap]) -> Bool {
     and every at, node in original { is_rounded_node(saved[at], node, gaps[at]) }
 }
 
-// A node keeps its kind and its feature. It stays at full precision only if no half float will do,
-// and then keeps every bit.
+// A node keeps its kind, its feature and its side for missing values. It stays at full precision
+// only if no half float will do, and then keeps every bit.
 spec fn is_rounded_node(saved: Node, original: Node, gap: Gap) -> Bool {
   match (saved, original) {
     (:leaf(:half(chosen)), :leaf(value)) =>
       value.value().abs() < 65_520.0 and rounding.is_nearest(chosen, value.value())
     (:leaf(:full(_)), :leaf(value)) => value.value().abs() >= 65_520.0 and saved == original
-    (:split(same, :half(chosen)), :split(feature, threshold)) => same == feature
+    (:split(same, :half(chosen), side), :split(feature, threshold, missing)) => same == feature
+      and side == missing
       and is_in_gap(chosen, gap)
       and every other: F16 {
         if is_in_gap(other, gap) {
           rounding.is_as_near(halves.value(chosen), halves.value(other), threshold.value())
         }
       }
-    (:split(_, :full(_)), :split(_, _)) => saved == original
+    (:split(_, :full(_), _), :split(_, _, _)) => saved == original
       and every other: F16 { not is_in_gap(other, gap) }
     else => false
   }
@@ -183,8 +184,8 @@ fn round_node(node: Node, gap: Gap) -> Node {
   claim is_rounded_node(result, node, gap)
 
   // A split keeps its feature, and sends each value outside its gap the same way as before.
-  claim if node is :split(feature, before) {
-    result is :split(same, after) and same == feature and every sample: F64 {
+  claim if node is :split(feature, before, _) {
+    result is :split(same, after, _) and same == feature and every sample: F64 {
       if sample <= gap.left or sample >= gap.right {
         (sample <= after.value()) == (sample <= before.value())
       }
@@ -194,8 +195,9 @@ fn round_node(node: Node, gap: Gap) -> Node {
   proof halves.values_are_in_range()
   match node {
     :leaf(value) => :leaf(:half(rounding.round_leaf(value.value()) else return node))
-    :split(feature, threshold) => {
-      :split(feature, :half(rounding.round_threshold(threshold.value(), gap) else return node))
+    :split(feature, threshold, missing) => {
+      half = rounding.round_threshold(threshold.value(), gap) else return node
+      :split(feature, :half(half), missing)
     }
   }
 }

@@ -66,6 +66,7 @@ test "an export keeps every rule" (
     expect nodes.size == tree.nodes.size
     for row in rows { expect plain.path(nodes, row) == plain.path(tree.nodes, row) }
     for at, node in tree.nodes {
+      expect nodes[at].missing_side() == node.missing_side()
       wanted = plain_rounding(tree.nodes, at, rows)
       expect printed.contains("tree {index + 1}, node {at + 1}:") == (wanted is none)
       if wanted is some(value) {
@@ -92,7 +93,7 @@ test "an export keeps every rule" (
 
 fn plain_rounding(nodes: [Node], at: Int, rows: [[F64; 3]]) -> F64? {
   value = nodes[at].number().value()
-  if nodes[at] is :split(_, _) {
+  if nodes[at] is :split(_, _, _) {
     (left, right) = plain.sides(nodes, at, rows)
     return plain.nearest_half(value, left, right)
   }

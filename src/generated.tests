@@ -2,7 +2,7 @@
 
 import half { F16 }
 import ./halves
-import ./models { Full, Model, Node, Number, Tree }
+import ./models { Full, Model, Node, Number, Side, Tree }
 import ./training { Block, Samples }
 
 pub const feature_names: List<Text> = ["age", "# of rooms", "income_<=50K"]
@@ -10,7 +10,7 @@ pub const feature_names: List<Text> = ["age", "# of rooms", "income_<=50K"]
 pub type Feature = Int where 0 <= it < 3
 
 // A node, which is a leaf if it has no feature.
-pub data Sketch<T> { feature: Feature?, number: T }
+pub data Sketch<T> { feature: Feature?, number: T, missing: Side? = none }
 
 // Begins a new tree whenever one is complete, and completes the last with leaves.
 pub fn model<T>(sketches: [Sketch<T>], to_number: fn(T) -> Number) -> Model {
@@ -18,7 +18,11 @@ pub fn model<T>(sketches: [Sketch<T>], to_number: fn(T) -> Number) -> Model {
   for sketch in sketches {
     number = to_number(sketch.number)
     nodes.push(
-      if sketch.feature is some(feature) { :split(feature, number) } else { :leaf(number) }
+      if sketch.feature is some(feature) {
+        :split(feature, number, sketch.missing)
+      } else {
+        :leaf(number)
+      }
     )
     missing += if sketch.feature is none { -1 } else { 1 }
     if missing == 0 {

@@ -20,13 +20,20 @@ pub fn Number.value(self) -> F64 {
   }
 }
 
-// A split sends a sample left if its value of that feature is at most the threshold.
-pub type Node = leaf(Number) | split(feature: Size, threshold: Number)
+pub type Side = left | right
+
+// A split sends a sample left if its value of that feature is at most the threshold. It may name
+// the side that a missing value takes.
+pub type Node = leaf(Number) | split(feature: Size, threshold: Number, missing: Side?)
 
 pub fn Node.number(self) -> Number {
   match self {
-    :leaf(number) | :split(_, number) => number
+    :leaf(number) | :split(_, number, _) => number
   }
+}
+
+pub fn Node.missing_side(self) -> Side? {
+  if self is :split(_, _, missing) { missing } else { none }
 }
 
 // The nodes are in preorder: each split is followed by its left subtree, and then by its right.
@@ -62,7 +69,7 @@ fn Tree.is_valid(self, feature_count: Size) -> Bool {
 
 pub fn Node.is_valid(self, feature_count: Size) -> Bool {
   @number().value().is_finite()
-    and if self is :split(feature, _) { feature < feature_count } else { true }
+    and if self is :split(feature, _, _) { feature < feature_count } else { true }
 }
 
 // What `is_valid` tests, in the form that claims use.

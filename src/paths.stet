@@ -74,7 +74,7 @@ pub spec fn subtree_end(nodes: [Node], root: Int) -> Int {
   if is_split(nodes, root) { subtree_end(nodes, subtree_end(nodes, root + 1)) } else { root + 1 }
 }
 
-pub spec fn is_split(nodes: [Node], at: Int) -> Bool { nodes.get(at) is some(:split(_, _)) }
+pub spec fn is_split(nodes: [Node], at: Int) -> Bool { nodes.get(at) is some(:split(_, _, _)) }
 
 // A split's threshold, or a leaf's value.
 pub spec fn number_at(nodes: [Node], at: Int) -> F64 {
@@ -83,5 +83,5 @@ pub spec fn number_at(nodes: [Node], at: Int) -> F64 {
 
 // The sample's value of the feature that a split tests.
 pub spec fn value_at(nodes: [Node], sample: [F64], at: Int) -> F64 {
-  if nodes.get(at) is some(:split(feature, _)) { sample.get(feature) else 0.0 } else { 0.0 }
+  if nodes.get(at) is some(:split(feature, _, _)) { sample.get(feature) else 0.0 } else { 0.0 }
 }

@@ -5,7 +5,7 @@ import ./models { Model, Node }
 // The indexes of the nodes that the sample visits, from the root to a leaf.
 pub fn path(nodes: [Node], sample: [F64]) -> List<Int> {
   var visited: List<Int> = [0], at = 0
-  while nodes[at] is :split(feature, threshold) {
+  while nodes[at] is :split(feature, threshold, _) {
     at = if sample[feature] <= threshold.value() { at + 1 } else { subtree_end(nodes, at + 1) }
     visited.push(at)
   }
@@ -30,7 +30,7 @@ pub fn predict(model: Model, sample: [F64]) -> F64 {
 // Of the samples that reach a split, the largest value that goes left and the smallest that goes
 // right.
 pub fn sides(nodes: [Node], at: Int, samples: [[F64; 3]]) -> (F64, F64) {
-  :split(feature, threshold) = nodes[at] else panic("only a split has sides")
+  :split(feature, threshold, _) = nodes[at] else panic("only a split has sides")
   var left = -F64.infinity(), right = F64.infinity()
   for sample in samples {
     if not path(nodes, sample).has(at) { continue }

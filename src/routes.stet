@@ -73,7 +73,7 @@ pub fn Route.new(tree: Tree) -> Route {
         steps.push(Step.leaf(here))
         subtrees.push((here, 0))
       }
-      :split(feature, threshold) => {
+      :split(feature, threshold, _) => {
         (left, left_depth) = subtrees.pop() else panic("a valid split has a left subtree")
         (right, right_depth) = subtrees.pop() else panic("a valid split has a right subtree")
         steps.push(Step(feature, threshold.value(), [left, right]))

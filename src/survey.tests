@@ -38,7 +38,7 @@ fn expect_plain_answers(model: Model, rows: [[F64; 3]], block_size: Size) {
   for index, tree in model.trees {
     for at, node in tree.nodes {
       gap = survey.gaps[index][at]
-      if node is :split(_, _) {
+      if node is :split(_, _, _) {
         expect (gap.left, gap.right) == plain.sides(tree.nodes, at, rows)
       }
     }

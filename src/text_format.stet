@@ -3,14 +3,14 @@
 //   feature age
 //   base 0.5
 //   tree
-//     split age <= 30.5
+//     split age <= 30.5 missing left
 //       leaf -0.25
 //       leaf 0.75
 //
 // Nodes are in preorder, and indentation means nothing. A # begins a comment, except on a feature's
 // line or in a split's name.
 
-import ./models { Full, Model, Node, Number, Tree }
+import ./models { Full, Model, Node, Number, Side, Tree }
 
 pub table Problem | message: Str {
   unknown_line    | "expected feature, base, tree, split or leaf"
@@ -19,6 +19,7 @@ pub table Problem | message: Str {
   repeated_base   | "the base was already given"
   bad_number      | "expected a finite number"
   bad_split       | "expected split NAME <= NUMBER"
+  bad_side        | "expected a finite number, and then only 'missing left' or 'missing right'"
   unknown_feature | "this feature hasn't been declared"
   text_after_tree | "expected nothing after tree"
   stray_node      | "this node has no place in a tree"
@@ -94,9 +95,19 @@ fn Parser.number(self, text: Str) -> Full {
 }
 
 fn Parser.split(self, text: Str) -> Node {
-  (name, some(threshold)) = text.cut_text(" <= ") else fail @error(:bad_split)
+  (name, some(rest)) = text.cut_text(" <= ") else fail @error(:bad_split)
   feature = @features.get(name.trim()) else fail @error(:unknown_feature)
-  :split(feature, :full(@number(threshold)))
+  words = without_comment(rest).words().list()
+  [threshold, ..] = words else fail @error(:bad_number)
+  :split(feature, :full(@number(threshold)), @missing_side(words[1..]))
+}
+
+fn Parser.missing_side(self, words: [Str]) -> Side? {
+  match words {
+    [] => none
+    ["missing", side] => Side.from_name(side) else fail @error(:bad_side)
+    else => fail @error(:bad_side)
+  }
 }
 
 fn Parser.declare_feature(edit self, name: Str) {
@@ -148,7 +159,7 @@ pub fn print(model: Model) -> Text {
       depth = waiting_depths.pop() else panic("a valid tree has a place for each node")
       indent = "  ".repeat(min(depth, max_indent_levels))
       out.add("{indent}{node_text(node, model.features)}  # {bits_text(node.number())}\n")
-      if node is :split(_, _) { waiting_depths.extend([depth + 1, depth + 1]) }
+      if node is :split(_, _, _) { waiting_depths.extend([depth + 1, depth + 1]) }
     }
   }
 
@@ -158,7 +169,10 @@ pub fn print(model: Model) -> Text {
 pub fn node_text(node: Node, features: [Text]) -> Text {
   match node {
     :leaf(number) => "leaf {decimal(number.value())}"
-    :split(feature, threshold) => "split {features[feature]} <= {decimal(threshold.value())}"
+    :split(feature, threshold, missing) => {
+      ending = if missing is some(side) { " missing {side.name}" } else { "" }
+      "split {features[feature]} <= {decimal(threshold.value())}{ending}"
+    }
   }
 }
 

@@ -20,9 +20,9 @@ test "a model with every kind of line" {
     leaf 7
     """
   first: List<Node> = [
-    :split(1, full(2.5)),
+    :split(1, full(2.5), none),
     :leaf(full(1.0)),
-    :split(0, full(-3.0)),
+    :split(0, full(-3.0), none),
     :leaf(full(0.5)),
     :leaf(full(-0.0)),
   ]
@@ -31,6 +31,27 @@ test "a model with every kind of line" {
     base: Full(-150.0),
     trees: [Tree { nodes: first }, Tree { nodes: [:leaf(full(7.0))] }],
   }
+}
+
+fn root_of(split: Str) -> Node {
+  parse(
+    "feature missing left\ntree\nsplit missing left <= {split}\nleaf 1\nleaf 2"
+  ).trees[0].nodes[0]
+}
+
+test "a split may end with a side for missing values" {
+  expect root_of("2.5 missing left") == :split(0, full(2.5), :left)
+  expect root_of("2.5 \tmissing  right# missing left") == :split(0, full(2.5), :right)
+  expect root_of("2.5 # missing left") == :split(0, full(2.5), none)
+  expect node_text(root_of("2.5 missing right"), ["a"]) == "split a <= 2.5 missing right"
+}
+
+test "any other word after a threshold is refused" {
+  ending =
+    each("2", "left", "missing", "missing up", "missing Left", "absent left", "missing left x")
+  expect root_of("2.5 {ending}") fails Error { line: 3, problem: :bad_side }
+  expect root_of(each("# 1", "inf missing left")) fails Error { line: 3, problem: :bad_number }
+  expect parse("tree\nleaf 1 missing left") fails Error { line: 2, problem: :bad_number }
 }
 
 test "each mistake is reported at its line" {
@@ -65,7 +86,7 @@ test "each mistake is reported at its line" {
 
 test "printing shows the shape, the values and the bits" {
   nodes: List<Node> = [
-    :split(0, :half(F16.from_bits(0x2e66))),
+    :split(0, :half(F16.from_bits(0x2e66)), none),
     :leaf(:half(F16.from_bits(0x8000))),
     :leaf(full(1e5)),
   ]
@@ -110,7 +131,7 @@ test "a name that's valid reads back from its split, however much it looks like 
       for third in pieces {
         name = "{first}{second}{third}{last}"
         if not models.is_feature_name(name) { continue }
-        nodes: List<Node> = [:split(0, full(2.5)), :leaf(full(1.0)), :leaf(full(2.0))]
+        nodes: List<Node> = [:split(0, full(2.5), none), :leaf(full(1.0)), :leaf(full(2.0))]
         model = Model { features: [name], base: Full(0.0), trees: [Tree { nodes }] }
         expect parse(print(model)) == model
       }

@@ -74,7 +74,7 @@ proof fn same_path_from(saved: [Node], original: [Node], sample: [F64], from: In
 proof fn full_is_needed(saved: [Node], original: [Node], gaps: [Gap], samples: [[F64]]) {
   require is_rounded_tree(saved, original, gaps), paths.are_tree_gaps(gaps, original, samples)
   claim every at, node in saved {
-    if node is :split(_, :full(_)) { needs_full_precision(original, at, samples) }
+    if node is :split(_, :full(_), _) { needs_full_precision(original, at, samples) }
   }
 
   halves.values_are_in_range()

@@ -14,7 +14,7 @@ spec fn height(nodes: [Node], at: Int) -> Int {
 spec fn Step.stands_for(self, nodes: [Node], at: Int) -> Bool {
   0 <= at < nodes.size and match nodes[at] {
     :leaf(_) => @next[0] == at and @next[1] == at and @inside_count == 0
-    :split(feature, threshold) => @feature == feature
+    :split(feature, threshold, _) => @feature == feature
       and @threshold == key_of(threshold.value())
       and @next[0] == at + 1
       and @next[1] == paths.subtree_end(nodes, at + 1)
@@ -131,7 +131,7 @@ spec fn is_finite(sample: [F64]) -> Bool {
 spec fn can_walk(sample: [F64], nodes: [Node], samples: [[F64]], keys: [u64], start: Int) -> Bool {
   opaque
   every at, node in nodes {
-    if node is :split(feature, threshold) {
+    if node is :split(feature, threshold, _) {
       paths.value_at(nodes, sample, at).is_finite()
         and threshold.value().is_finite()
         and keys.get(start + feature) == key_at(nodes, sample, at)
