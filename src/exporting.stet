@@ -66,7 +66,7 @@ pub fn export(original: Model, samples: Samples) -> Export fails Overflow {
     changes(model, original, samples.rows()),
   )
 
-  // From the root down, a split that has the same two sides divides its samples in the same way.
+  // From the root down, a split that has the same gap divides the values in the same way.
   if after.gaps != before.gaps { panic("a sample changed sides") }
   Export {
     file,

@@ -50,8 +50,8 @@ test "a prediction that overflows is refused" {
 
 test "an export keeps every rule" (
   sketches: List<Sketch<Crowded>>,
-  first: [Crowded; 3],
-  rest: List<[Crowded; 3]>,
+  first: [Crowded?; 3],
+  rest: List<[Crowded?; 3]>,
 ) {
   original = generated.model(sketches, Crowded.number)
   rows = generated.rows([first] + rest)

@@ -60,9 +60,12 @@ pub fn Crowded.value(self) -> F64 {
 
 pub fn Crowded.number(self) -> Number { :full(Full(@value())) }
 
-pub fn rows(cells: [[Crowded; 3]]) -> List<[F64; 3]> {
-  cells.map(row => [row[0].value(), row[1].value(), row[2].value()])
+// A cell that's none is missing.
+pub fn rows(cells: [[Crowded?; 3]]) -> List<[F64; 3]> {
+  cells.map(row => [value_in(row[0]), value_in(row[1]), value_in(row[2])])
 }
+
+fn value_in(cell: Crowded?) -> F64 { cell?.value() else F64.nan() }
 
 pub fn samples(values: [[F64; 3]], block_size: Size) -> Samples {
   var blocks = List<Block>()

@@ -1,13 +1,18 @@
 // Integers that stand for floats, and are quicker to compare.
 
 // Adding 0 turns -0 into 0, so the two get one key.
-pub fn key_of(value: F64) -> u64 { (value + 0.0).ordered_bits() }
+pub fn key_of(value: F64) -> u64 {
+  if value.is_nan() { missing_key } else { (value + 0.0).ordered_bits() }
+}
 
 pub fn value_of(key: u64) -> F64 { F64.from_ordered_bits(key) }
 
 // The keys of the two infinities.
 pub const lowest: u64 = 0x000f_ffff_ffff_ffff
 pub const highest: u64 = 0xfff0_0000_0000_0000
+
+// It's above every threshold's, and never inside a gap.
+pub const missing_key: u64 = 0xffff_ffff_ffff_ffff
 
 pub proof fn keep_order(a: F64, b: F64) {
   require not a.is_nan(), not b.is_nan()

@@ -1,6 +1,6 @@
 // What a tree means, in the words that the claims use. None of this runs.
 
-import ./models { Node, Tree }
+import ./models { Node, Side, Tree }
 import ./rounding { Gap }
 
 // There's a gap for each node of each tree, and each split's is its true one.
@@ -16,16 +16,18 @@ pub spec fn are_tree_gaps(gaps: [Gap], nodes: [Node], samples: [[F64]]) -> Bool 
 }
 
 // Of the samples that reach the split, `gap` holds the largest value that goes left and the
-// smallest that goes right, or an infinity for a side that none takes.
+// smallest that goes right, or an infinity for a side that none takes. Missing values don't count.
 pub spec fn is_gap(gap: Gap, nodes: [Node], at: Int, samples: [[F64]]) -> Bool {
   gap.left <= number_at(nodes, at) < gap.right
     and (gap.left == -F64.infinity() or is_met(gap.left, nodes, at, samples))
     and (gap.right == F64.infinity() or is_met(gap.right, nodes, at, samples))
     and every sample in samples {
-      if path(nodes, sample).has(at) {
-        value_at(nodes, sample, at) <= gap.left or value_at(nodes, sample, at) >= gap.right
-      }
+      if path(nodes, sample).has(at) { is_outside(value_at(nodes, sample, at), gap) }
     }
+}
+
+pub spec fn is_outside(value: F64, gap: Gap) -> Bool {
+  value.is_nan() or value <= gap.left or value >= gap.right
 }
 
 // Whether a sample reaches the split with this value.
@@ -57,14 +59,18 @@ pub spec fn path_from(nodes: [Node], sample: [F64], at: Int) -> [Int] {
   if is_split(nodes, at) { [at] + path_from(nodes, sample, child(nodes, sample, at)) } else { [at] }
 }
 
-// A split sends a sample left if its value is at most the threshold.
 pub spec fn child(nodes: [Node], sample: [F64], at: Int) -> Int {
-  if value_at(nodes, sample, at) <= number_at(nodes, at) {
-    at + 1
-  } else {
-    subtree_end(nodes, at + 1)
-  }
+  if goes_left(nodes, sample, at) { at + 1 } else { subtree_end(nodes, at + 1) }
 }
+
+// A split sends a sample left if its value is at most the threshold, or is missing and the split
+// names that side.
+pub spec fn goes_left(nodes: [Node], sample: [F64], at: Int) -> Bool {
+  value = value_at(nodes, sample, at)
+  if value.is_nan() { side_at(nodes, at) == :left } else { value <= number_at(nodes, at) }
+}
+
+pub spec fn side_at(nodes: [Node], at: Int) -> Side? { nodes.get(at)?.missing_side() }
 
 // The index just past the subtree's last node.
 pub spec fn subtree_end(nodes: [Node], root: Int) -> Int {

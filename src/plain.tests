@@ -5,8 +5,10 @@ import ./models { Model, Node }
 // The indexes of the nodes that the sample visits, from the root to a leaf.
 pub fn path(nodes: [Node], sample: [F64]) -> List<Int> {
   var visited: List<Int> = [0], at = 0
-  while nodes[at] is :split(feature, threshold, _) {
-    at = if sample[feature] <= threshold.value() { at + 1 } else { subtree_end(nodes, at + 1) }
+  while nodes[at] is :split(feature, threshold, missing) {
+    value = sample[feature]
+    goes_left = if value.is_nan() { missing == :left } else { value <= threshold.value() }
+    at = if goes_left { at + 1 } else { subtree_end(nodes, at + 1) }
     visited.push(at)
   }
 
@@ -35,6 +37,7 @@ pub fn sides(nodes: [Node], at: Int, samples: [[F64; 3]]) -> (F64, F64) {
   for sample in samples {
     if not path(nodes, sample).has(at) { continue }
     value = sample[feature]
+    if value.is_nan() { continue }
     if value <= threshold.value() { left = max(left, value) } else { right = min(right, value) }
   }
 

@@ -2,24 +2,26 @@
 
 part proofs/routes
 
-import ./keys { keep_order, key_of, value_of }
+import ./keys { keep_order, key_of, missing_key, value_of }
 import ./models { Node, Tree }
 import ./paths
 import ./rounding { Gap }
+import ./training
 
-// A node, in a form that needs no branch. `next` has its left and right children. The keys strictly
-// inside its gap are the `inside_count` that begin at `first_inside`, so one comparison tests for
-// them. A leaf is both of its own children, and has no keys inside.
-type Step { threshold: u64, first_inside: u64, inside_count: u64, feature: u32, next: [u32; 2] }
+// A node, in a form that needs no branch. `next` has its left child, its right child and the one
+// that a missing value takes. The keys strictly inside its gap are the `inside_count` that begin at
+// `first_inside`, so one comparison tests for them. A leaf is all of its own children, and has no
+// keys inside.
+type Step { threshold: u64, first_inside: u64, inside_count: u64, feature: u32, next: [u32; 3] }
   claim @first_inside > 0 and @first_inside + @inside_count <= u64.max_value()
 
-fn Step.new(feature: Size, threshold: F64, next: [u32; 2]) -> Step {
+fn Step.new(feature: Size, threshold: F64, next: [u32; 3]) -> Step {
   first_inside = keys.lowest + 1
   inside_count = keys.highest - first_inside
   Step { threshold: key_of(threshold), first_inside, inside_count, feature: u32(feature), next }
 }
 
-fn Step.leaf(place: u32) -> Step { Step { ..Step(0, 0.0, [place, place]), inside_count: 0 } }
+fn Step.leaf(place: u32) -> Step { Step { ..Step(0, 0.0, [place; 3]), inside_count: 0 } }
 
 fn Step.left(self) -> u64 { @first_inside - 1 }
 fn Step.right(self) -> u64 { @first_inside + @inside_count }
@@ -49,7 +51,7 @@ pub type Route {
   claim every at, number in @numbers { identical(number, paths.number_at(@nodes, at)) }
   claim @depth == height(@nodes, 0)
   claim are_tight(@steps, @nodes, @seen)
-  claim every sample in @seen { is_finite(sample) and clear(@steps, @nodes, sample) }
+  claim every sample in @seen { training.is_sample(sample) and clear(@steps, @nodes, sample) }
 
 pub fn Route.new(tree: Tree) -> Route {
   proved require every node in tree.nodes { node.number().value().is_finite() }
@@ -73,10 +75,11 @@ pub fn Route.new(tree: Tree) -> Route {
         steps.push(Step.leaf(here))
         subtrees.push((here, 0))
       }
-      :split(feature, threshold, _) => {
+      :split(feature, threshold, missing) => {
         (left, left_depth) = subtrees.pop() else panic("a valid split has a left subtree")
         (right, right_depth) = subtrees.pop() else panic("a valid split has a right subtree")
-        steps.push(Step(feature, threshold.value(), [left, right]))
+        if_missing = if missing == :left { left } else { right }
+        steps.push(Step(feature, threshold.value(), [left, right, if_missing]))
         subtrees.push((here, 1 + max(left_depth, right_depth)))
       }
     }
@@ -128,18 +131,21 @@ const lanes = 8
 // Whether the keys from `start` on are those of the sample.
 pub spec fn are_keys_of(sample: [F64], keys: [u64], start: Int) -> Bool {
   every feature, value in sample {
-    value.is_finite() and keys.get(start + feature) == key_of(value)
+    training.is_value(value) and keys.get(start + feature) == key_of(value)
   }
 }
 
 // Narrows the gaps by a block's samples, and adds each sample's leaf to its prediction.
+// `has_missing` lets a block with no missing value skip the test for one, which costs 5%.
 pub fn Route.walk(
   edit self,
   keys: [u64],
+  has_missing: Bool,
   width: Size,
   edit predictions: [F64],
   samples: ProofOnly<List<List<F64>>>,
 ) {
+  proved require has_missing or not keys.has(missing_key)
   proved require samples.size == predictions.size and every node in @nodes { node.is_valid(width) }
   proved require every i, sample in samples {
     sample.size == width and are_keys_of(sample, keys, i * width)
@@ -176,6 +182,7 @@ pub fn Route.walk(
       edit @steps,
       @depth,
       keys,
+      has_missing,
       starts,
       proof_only(Walk { nodes: @nodes, seen: @seen, group: walkers }),
     )
@@ -200,11 +207,13 @@ fn descend(
   edit steps: [Step],
   depth: Int,
   keys: [u64],
+  has_missing: Bool,
   starts: [Size; lanes],
   walk: ProofOnly<Walk>,
 ) -> [u32; lanes] {
   spec nodes = walk.nodes
   spec group = walk.group
+  proved require has_missing or not keys.has(missing_key)
   proved require nodes.size > 0 and depth == height(nodes, 0) and are_tight(steps, nodes, walk.seen)
   proved require group.size == lanes
     and every lane, sample in group { can_walk(sample, nodes, walk.seen, keys, starts[lane]) }
@@ -233,7 +242,8 @@ fn descend(
       }
 
       place = places[lane]
-      places[lane] = advance(edit steps, place, keys, starts[lane], walk, proof_only(group[lane]))
+      places[lane] =
+        advance(edit steps, place, keys, has_missing, starts[lane], walk, proof_only(group[lane]))
       moved |= places[lane] ^ place
     }
 
@@ -256,11 +266,13 @@ inline fn advance(
   edit steps: [Step],
   place: u32,
   keys: [u64],
+  has_missing: Bool,
   start: Size,
   walk: ProofOnly<Walk>,
   sample: ProofOnly<List<F64>>,
 ) -> u32 {
   spec nodes = walk.nodes
+  proved require has_missing or not keys.has(missing_key)
   proved require are_tight(steps, nodes, walk.seen) and has_come_to(place, steps, nodes, sample)
   proved require can_walk(sample, nodes, walk.seen, keys, start)
   claim are_tight(steps, nodes, walk.seen) and are_within(steps, old steps)
@@ -269,7 +281,7 @@ inline fn advance(
   claim has_come_to(result, steps, nodes, sample)
 
   proof path_goes_on(nodes, sample, 0, place)
-  proof if paths.is_split(nodes, place) {
+  proof if paths.is_split(nodes, place) and not paths.value_at(nodes, sample, place).is_nan() {
     keep_order(paths.value_at(nodes, sample, place), paths.number_at(nodes, place))
   }
 
@@ -277,5 +289,5 @@ inline fn advance(
   key = keys[start + step.feature]
   if key -% step.first_inside < step.inside_count { step.narrow(key) }
 
-  step.next[Int(key > step.threshold)]
+  step.next[Int(key > step.threshold) + Int(has_missing and key == missing_key)]
 }

@@ -1,7 +1,7 @@
 // Runs every sample through every tree, to find each split's gap and each sample's prediction.
 
 import parallel
-import ./keys { key_of }
+import ./keys { key_of, missing_key }
 import ./models { Model }
 import ./paths
 import ./rounding { Gap }
@@ -95,6 +95,7 @@ fn Part.add(edit self, block: Block, model: Model) {
   claim @model == old @model and identical(@seen, old @seen + rows)
 
   keys = block.values.map(key_of)
+  has_missing = keys.has(missing_key)
   var predictions = List.filled(block.count, model.base.value())
   for tree, edit route in @routes {
     invariant every i in 0..tree {
@@ -109,7 +110,7 @@ fn Part.add(edit self, block: Block, model: Model) {
       identical(predictions[i], paths.prediction(model.base.value(), model.trees[..tree], row))
     }
 
-    route.walk(keys, model.features.size, edit predictions, proof_only(rows))
+    route.walk(keys, has_missing, model.features.size, edit predictions, proof_only(rows))
   }
 
   @predictions.extend(predictions)

@@ -27,6 +27,25 @@ test "only the samples that reach a split narrow its gap" {
   expect survey.gaps[0][4] == Gap { left: 21.0 }
 }
 
+test "a missing value takes its split's side, sets no limit there and counts below" {
+  model = text_format.parse("""
+    feature a
+    feature b
+    tree
+      split a <= 5 missing left
+        split b <= 20 missing right
+          leaf 1
+          leaf 2
+        leaf 3
+    """)
+  missing = each(F64.nan(), -F64.nan())
+  block = Block { count: 3, values: [missing, 10.0, missing, missing, 7.0, 19.0] }
+  survey = run(model, Samples { width: 2, blocks: [block] })
+  expect survey.predictions == [1.0, 2.0, 3.0]
+  expect survey.gaps[0][0] == Gap { right: 7.0 }
+  expect survey.gaps[0][1] == Gap { left: 10.0 }
+}
+
 test "a model with no features predicts a constant" {
   model = text_format.parse("tree\nleaf 2")
   expect run(model, Samples { width: 0, blocks: [Block { count: 2 }] }).predictions == [2.0, 2.0]
@@ -49,7 +68,7 @@ type BlockSize = Int where 1 <= it <= 20
 
 test "matches the plain version" (
   sketches: List<Sketch<Crowded>>,
-  cells: List<[Crowded; 3]>,
+  cells: List<[Crowded?; 3]>,
   block_size: BlockSize,
 ) {
   model = generated.model(sketches, Crowded.number)

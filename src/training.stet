@@ -4,7 +4,7 @@ import csv
 import parallel
 import csv/split
 
-// Consecutive samples. Each has a finite value for every feature, in the model's order.
+// Consecutive samples. Each has a value for every feature, in the model's order.
 pub data Block { count: Size = 0, values: List<F64> = [] }
 
 pub data Samples { width: Size, blocks: List<Block> }
@@ -21,8 +21,15 @@ pub spec fn Block.rows(self, width: Size) -> [[F64]] {
     .map(row => range_list(0, width).map(feature => @values.get(row * width + feature) else 0.0))
 }
 
+// A NaN stands for a missing value.
+pub spec fn is_value(value: F64) -> Bool { value.is_finite() or value.is_nan() }
+
+pub spec fn is_sample(sample: [F64]) -> Bool {
+  every value in sample { is_value(value) }
+}
+
 pub spec fn Block.is_well_formed(self, width: Size) -> Bool {
-  @values.size == @count * width and every value in @values { value.is_finite() }
+  @values.size == @count * width and every value in @values { is_value(value) }
 }
 
 pub spec fn Samples.is_well_formed(self) -> Bool {

@@ -41,7 +41,7 @@ proof fn paths_are_kept(saved: [Node], original: [Node], gaps: [Gap], samples: [
   prove every sample in samples { paths.path(saved, sample) == paths.path(original, sample) } by {
     prove every at in paths.path(original, sample) {
       if paths.is_split(original, at) {
-        goes_left(saved, sample, at) == goes_left(original, sample, at)
+        paths.goes_left(saved, sample, at) == paths.goes_left(original, sample, at)
       }
     }
 
@@ -49,15 +49,11 @@ proof fn paths_are_kept(saved: [Node], original: [Node], gaps: [Gap], samples: [
   }
 }
 
-spec fn goes_left(nodes: [Node], sample: [F64], at: Int) -> Bool {
-  paths.value_at(nodes, sample, at) <= paths.number_at(nodes, at)
-}
-
 proof fn same_path_from(saved: [Node], original: [Node], sample: [F64], from: Int) {
   require has_same_shape(saved, original)
   require every at in paths.path_from(original, sample, from) {
     if paths.is_split(original, at) {
-      goes_left(saved, sample, at) == goes_left(original, sample, at)
+      paths.goes_left(saved, sample, at) == paths.goes_left(original, sample, at)
     }
   }
 

@@ -13,13 +13,14 @@ spec fn height(nodes: [Node], at: Int) -> Int {
 
 spec fn Step.stands_for(self, nodes: [Node], at: Int) -> Bool {
   0 <= at < nodes.size and match nodes[at] {
-    :leaf(_) => @next[0] == at and @next[1] == at and @inside_count == 0
-    :split(feature, threshold, _) => @feature == feature
+    :leaf(_) => @next[0] == at and @next[1] == at and @next[2] == at and @inside_count == 0
+    :split(feature, threshold, missing) => @feature == feature
       and @threshold == key_of(threshold.value())
       and @next[0] == at + 1
       and @next[1] == paths.subtree_end(nodes, at + 1)
       and @next[1] < nodes.size
-      and @left() <= @threshold < @right()
+      and @next[2] == @next[if missing == :left { 0 } else { 1 }]
+      and @left() <= @threshold < @right() <= keys.highest
   }
 }
 
@@ -88,7 +89,10 @@ proof fn met_in_either(nodes: [Node], some_samples: [[F64]], others: [[F64]]) {
 proof fn gap_is_true(step: Step, nodes: [Node], at: Int, samples: [[F64]]) {
   require paths.is_split(nodes, at), paths.number_at(nodes, at).is_finite()
   require step.stands_for(nodes, at), step.is_tight(nodes, at, samples)
-  require every sample in samples { is_finite(sample) and step.clears(nodes, at, sample) }
+  require every sample in samples {
+    training.is_sample(sample) and step.clears(nodes, at, sample)
+  }
+
   claim paths.is_gap(step.gap(), nodes, at, samples)
 
   keys.infinities()
@@ -97,23 +101,23 @@ proof fn gap_is_true(step: Step, nodes: [Node], at: Int, samples: [[F64]]) {
   keys.keep_order(value_of(step.right()), paths.number_at(nodes, at))
   prove every sample in samples {
     if paths.path(nodes, sample).has(at) {
-      paths.value_at(nodes, sample, at) <= step.gap().left
-        or paths.value_at(nodes, sample, at) >= step.gap().right
+      paths.is_outside(paths.value_at(nodes, sample, at), step.gap())
     }
   }
 }
 
 proof fn side_is_true(key: u64, nodes: [Node], at: Int, samples: [[F64]]) {
-  require every sample in samples { is_finite(sample) }
-  claim if is_key_met(key, nodes, at, samples) {
+  require every sample in samples { training.is_sample(sample) }
+  claim if key != missing_key and is_key_met(key, nodes, at, samples) {
     paths.is_met(value_of(key), nodes, at, samples)
       and value_of(key).is_finite()
       and key_of(value_of(key)) == key
   }
 
-  if samples.first_where(
-    sample => paths.path(nodes, sample).has(at) and key_at(nodes, sample, at) == key
-  ) is some(sample) {
+  if key != missing_key
+      and samples.first_where(
+        sample => paths.path(nodes, sample).has(at) and key_at(nodes, sample, at) == key
+      ) is some(sample) {
     value = paths.value_at(nodes, sample, at)
     keys.stand_for(value)
     keys.keep_order(value, value_of(key))
@@ -123,16 +127,12 @@ proof fn side_is_true(key: u64, nodes: [Node], at: Int, samples: [[F64]]) {
 
 // ## A sample on its way down
 
-spec fn is_finite(sample: [F64]) -> Bool {
-  every value in sample { value.is_finite() }
-}
-
 // The sample is one of `samples`, and has its keys at `start`.
 spec fn can_walk(sample: [F64], nodes: [Node], samples: [[F64]], keys: [u64], start: Int) -> Bool {
   opaque
   every at, node in nodes {
     if node is :split(feature, threshold, _) {
-      paths.value_at(nodes, sample, at).is_finite()
+      training.is_value(paths.value_at(nodes, sample, at))
         and threshold.value().is_finite()
         and keys.get(start + feature) == key_at(nodes, sample, at)
         and if paths.path(nodes, sample).has(at) {
