@@ -6,7 +6,7 @@ import ./training
 
 fn report_on(model_text: Str, csv_text: Str) -> Text {
   model = text_format.parse(model_text)
-  report.text(export(model, training.parse(csv_text, model.features)))
+  report.text(export(model, training.parse(csv_text, model.features, model.may_be_missing())))
 }
 
 test "the report names what keeps full precision, and says how far predictions moved" {

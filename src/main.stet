@@ -85,8 +85,8 @@ fn export(model_path: Path, csv_path: Path, out: Path) {
         and (any read_model(path) returned model_read {
           path == model_path and model_read == model
         })
-        and any read_samples(path, features) returned samples_read {
-          path == csv_path and features == model.features and identical(samples_read, samples)
+        and any read_samples(path, for_model) returned samples_read {
+          path == csv_path and for_model == model and identical(samples_read, samples)
         }
     }
   }
@@ -106,10 +106,7 @@ fn export(model_path: Path, csv_path: Path, out: Path) {
   }
 
   model = read_model(model_path)
-  exported = exporting.export(
-    model,
-    read_samples(csv_path, model.features),
-  ) catch drifting.Overflow(e) {
+  exported = exporting.export(model, read_samples(csv_path, model)) catch drifting.Overflow(e) {
     fail Refusal { path: model_path, reason: "{e}" }
   }
 
@@ -137,18 +134,24 @@ fn read_model(path: Path) -> Model {
   text_format.parse(text) catch e { fail Refusal { path, reason: "{e}" } }
 }
 
-fn read_samples(path: Path, features: [Text]) -> Samples {
+fn read_samples(path: Path, model: Model) -> Samples {
+  proved require model.is_well_formed()
   claim if succeeds { result.is_well_formed() }
 
   // They're all that the parser made of the whole file.
   claim if succeeds {
-    any training.parse(contents, names, _) returned samples {
-      identical(result, samples) and names == features and read_text(path) returned contents
+    any training.parse(contents, names, allowed, _) returned samples {
+      identical(result, samples)
+        and names == model.features
+        and allowed == model.may_be_missing()
+        and read_text(path) returned contents
     }
   }
 
   text = read_text(path)
-  training.parse(text, features) catch e { fail Refusal { path, reason: "{e}" } }
+  training.parse(text, model.features, model.may_be_missing()) catch e {
+    fail Refusal { path, reason: "{e}" }
+  }
 }
 
 fn read_text(path: Path) -> Text {

@@ -48,6 +48,103 @@ test "the example is exported and shown" with scenarios {
   })
 }
 
+test "a model with sides is exported from samples with missing values, and shown" with scenarios {
+  model = """
+    feature age
+    feature income
+    base 1
+    tree
+      split age <= 30.5 missing right
+        leaf -0.25
+        split income <= 2049.5 missing left  # a comment
+          leaf 0.5
+          leaf 0.1
+    tree
+      split income <= 3000.5 missing right
+        split age <= 40.01 missing left
+          leaf 0.125
+          leaf 0.25
+        split income <= 5000 missing left
+          leaf 2
+          leaf 3
+
+    """
+  report = """
+    tree 2, node 1: split income <= 3000.5 missing right keeps full precision: no half float is at least 3000.25 and below 3001
+    splits: 4 half, 1 full precision
+    leaves: 7 half, 0 full precision
+    samples: 5, none changed sides
+    prediction change: largest 0.000024414062500088818 (sample 2), mean 0.000009765625000035526
+    file: 75 bytes
+
+    """
+  shown = """
+    feature age
+    feature income
+    base 1
+
+    tree  # 1
+      split age <= 30.5 missing right  # half 0x4fa0
+        leaf -0.25  # half 0xb400
+        split income <= 2048 missing left  # half 0x6800
+          leaf 0.5  # half 0x3800
+          leaf 0.0999755859375  # half 0x2e66
+
+    tree  # 2
+      split income <= 3000.5 missing right  # full 0x40a7710000000000
+        split age <= 40 missing left  # half 0x5100
+          leaf 0.125  # half 0x3000
+          leaf 0.25  # half 0x3400
+        split income <= 5000 missing left  # half 0x6ce2
+          leaf 2  # half 0x4000
+          leaf 3  # half 0x4200
+
+    """
+  with_tool(() => {
+    write_file("model", model)
+    write_file("csv", "age,income\n25,3001\n,2050\n40,2000\nnan, NA \n41,3000.25\n")
+    expect run_command("export model csv out") == CommandResult { stdout: report }
+    expect run_command("show out") == CommandResult { stdout: shown }
+  })
+}
+
+test "a missing value is a sample, but an empty line isn't" with scenarios {
+  report = """
+    splits: 1 half, 0 full precision
+    leaves: 2 half, 0 full precision
+    samples: 3, none changed sides
+    prediction change: largest 0.0000488281250000111 (sample 2), mean 0.00003255208333334073
+    file: 31 bytes
+
+    """
+  with_tool(() => {
+    write_file("model", "feature x\ntree\nsplit x <= 0.1 missing right\nleaf 1\nleaf 0.3\n")
+    write_file("csv", "x\n0\n\n\"\"\nNaN\n")
+    expect run_command("export model csv out") == CommandResult { stdout: report }
+  })
+}
+
+// No split tests `age`, and the missing income wouldn't reach the split that has no side.
+test "a missing value is refused if any split on its feature names no side" with scenarios {
+  model = """
+    feature age
+    feature income
+    tree
+    split income <= 1 missing left
+    leaf 1
+    split income <= 2
+    leaf 2
+    leaf 3
+
+    """
+  with_tool(() => {
+    write_file("model", model)
+    write_file("csv", "age,income\n,1\n30,\n")
+    expect run_command("export model csv out")
+      == failure(1, "csv: line 3: expected a finite number for 'income'")
+  })
+}
+
 test "exporting what was shown gives the same file" with scenarios {
   with_tool(() => {
     expect run_command("export model csv out").exit_code == 0

@@ -41,6 +41,30 @@ pub data Tree { nodes: List<Node> }
 
 pub data Model { features: List<Text>, base: Full, trees: List<Tree> }
 
+// For each feature, whether every split on it names a side for missing values.
+pub fn Model.may_be_missing(self) -> List<Bool> {
+  proved require @is_well_formed()
+  claim result.size == @features.size
+  claim every feature, allowed in result {
+    allowed == every tree in @trees { names_sides(tree.nodes, feature) }
+  }
+
+  var allowed = List.filled(@features.size, true)
+  for tree in @trees {
+    for node in tree.nodes {
+      if node is :split(feature, _, none) { allowed[feature] = false }
+    }
+  }
+
+  allowed
+}
+
+pub spec fn names_sides(nodes: [Node], feature: Int) -> Bool {
+  every node in nodes {
+    if node is :split(tested, _, none) { tested != feature }
+  }
+}
+
 // Both readers of models return only valid ones.
 pub fn Model.is_valid(self) -> Bool {
   claim result == @is_well_formed()

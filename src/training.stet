@@ -63,8 +63,13 @@ Error is Shown {
 }
 
 // The default size lets a block stay in a core's cache while every tree reads it.
-pub fn parse(text: Str, features: [Text], block_bytes: Size = 256 * 1024) -> Samples fails Error {
-  require block_bytes > 0
+pub fn parse(
+  text: Str,
+  features: [Text],
+  may_be_missing: [Bool],
+  block_bytes: Size = 256 * 1024,
+) -> Samples fails Error {
+  require may_be_missing.size == features.size, block_bytes > 0
   claim if succeeds { result.width == features.size and result.is_well_formed() }
 
   // The first block starts right at the header, so no other block can be the one that has it.
@@ -82,7 +87,9 @@ pub fn parse(text: Str, features: [Text], block_bytes: Size = 256 * 1024) -> Sam
     // the line end before it, which reads as a blank line.
     from = if index == 0 { start } else { bounds[index] - 1 }
     rows = text[from..bounds[index + 1]]
-    layout.read_block(rows, has_header: index == 0) catch error { fail BadBlock { from, error } }
+    layout.read_block(rows, may_be_missing, has_header: index == 0) catch error {
+      fail BadBlock { from, error }
+    }
   }) catch first {
     fail first.error.after(text[..first.from])
   }
@@ -133,7 +140,8 @@ fn read_header(text: Str, features: [Text]) -> Layout fails Error {
   Layout { names, feature_columns }
 }
 
-fn Layout.read_block(self, text: Str, has_header: Bool) -> Block fails Error {
+fn Layout.read_block(self, text: Str, may_be_missing: [Bool], has_header: Bool) -> Block
+    fails Error {
   claim if succeeds { result.is_well_formed(@feature_columns.size) }
 
   var reader = csv.reader(text, ','), block = Block {}
@@ -145,9 +153,9 @@ fn Layout.read_block(self, text: Str, has_header: Bool) -> Block fails Error {
 
     for feature, column in @feature_columns {
       invariant block.values.size == block.count * @feature_columns.size + feature
-      invariant every value in block.values { value.is_finite() }
+      invariant every value in block.values { is_value(value) }
 
-      value = reader.row[column].trim().to_float()
+      value = read_cell(reader.row[column].trim(), may_be_missing[feature])
         else fail Error { line: reader.line, problem: :bad_number(@names[column]) }
 
       block.values.push(value)
@@ -157,6 +165,15 @@ fn Layout.read_block(self, text: Str, has_header: Bool) -> Block fails Error {
   }
 
   block
+}
+
+fn read_cell(cell: Str, may_be_missing: Bool) -> F64? {
+  if cell.to_float() is some(number) { return number }
+  if may_be_missing and is_missing(cell) { F64.nan() } else { none }
+}
+
+fn is_missing(cell: Str) -> Bool {
+  cell.is_empty() or cell.equals_no_case_ascii("NA") or cell.equals_no_case_ascii("NaN")
 }
 
 fn next_row(edit reader: csv.Reader) -> Bool fails Error {

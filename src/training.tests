@@ -1,6 +1,6 @@
 // Every test tries several block sizes, so that a block may end after any row.
 fn read(text: Str) -> List<F64> {
-  samples = parse(text, ["b", "a"], block_bytes: each(1, 7, 1000))
+  samples = parse(text, ["b", "a"], [false, false], block_bytes: each(1, 7, 1000))
   for block in samples.blocks { expect block.values.size == 2 * block.count }
   samples.blocks.flat_map(block => block.values)
 }
@@ -30,6 +30,33 @@ test "the first bad row is reported at its line" {
   expect read("{start}3,4\n") fails Error { line: 6, problem: :wrong_cell_count(2, 3) }
   expect read("{start}3,4,5,6\n") fails Error { line: 6, problem: :wrong_cell_count(4, 3) }
   expect read("{start}3,4,\"x\n") fails Error { line: 6, problem: :syntax(:unclosed_quote) }
+}
+
+// Only `a` may be missing.
+fn read_with_holes(text: Str, features: [Text]) -> List<F64?> {
+  samples = parse(text, features, features.map(name => name == "a"), block_bytes: each(1, 7, 1000))
+  samples.blocks.flat_map(block => block.values).map(x => if x.is_nan() { none } else { some(x) })
+}
+
+test "an empty cell, NA or NaN is missing, where that's allowed" {
+  cell = each("", "  ", `""`, "NA", " na ", "nA", "NaN", "nan", `" NAN"`)
+  expect read_with_holes("a,b\n1,2\n{cell},4\n", ["b", "a"]) == [2.0, 1.0, 4.0, none]
+  expect read_with_holes("b,a\n2,{cell}", ["b", "a"]) == [2.0, none]
+  expect read_with_holes("a,b\n1,2\n3,{cell}\n", ["b", "a"]) fails Error {
+    line: 3,
+    problem: :bad_number("b"),
+  }
+}
+
+test "an infinity or any other word is still refused" {
+  cell = each("inf", "-inf", "1e999", "-nan", "N/A", "null", "nana", "n a")
+  expect read_with_holes("a\n{cell}\n", ["a"]) fails Error { line: 2, problem: :bad_number("a") }
+}
+
+test "with one column, an empty line is skipped, but quotes or spaces make a missing value" {
+  end = each("\n", "\r\n")
+  text = ["a", "1", "", `""`, "", " ", "2", "", `""`].join(end) + each("", end)
+  expect read_with_holes(text, ["a"]) == [1.0, none, none, 2.0, none]
 }
 
 test "a byte-order mark after the header is part of its cell" {
@@ -86,7 +113,10 @@ test "each row is read once and in order, wherever the blocks end" (
 type Outcome = read(List<F64>) | refused(Error)
 
 fn outcome(text: Str, features: [Text], block_bytes: Size) -> Outcome {
-  samples = parse(text, features, block_bytes) catch e { return :refused(e) }
+  samples = parse(text, features, features.map(_ => false), block_bytes) catch e {
+    return :refused(e)
+  }
+
   :read(samples.blocks.flat_map(block => block.values))
 }
 

@@ -142,7 +142,7 @@ def check_many_features():
 # Exports 380 MB of one row. Returns the result and its processor time, which a busy machine changes little.
 def export_repeated(row):
     with open("model", "w") as out:
-        out.write("feature a\ntree\nleaf 1\n")
+        out.write("feature a\ntree\nsplit a <= 1\nleaf 1\nleaf 2\n")
     with open("csv", "w") as out:
         out.write("note,a\n")
         out.writelines(["x" * 1000 + row + "\n"] * 380_000)
