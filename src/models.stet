@@ -119,7 +119,7 @@ pub spec fn missing_subtrees(nodes: [Node]) -> Int {
   1 + nodes.sum(node => if node is :leaf(_) { -1 } else { 1 })
 }
 
-spec fn are_feature_names(names: [Text]) -> Bool {
+pub spec fn are_feature_names(names: [Text]) -> Bool {
   every later, name in names {
     is_feature_name(name) and every earlier in 0..later { names[earlier] != name }
   }
