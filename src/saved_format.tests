@@ -1,0 +1,124 @@
+const header = "feature_names=a b\n"
+const stump = "Tree=0\nnum_leaves=1\nleaf_value=7\n"
+
+const tree_lines: List<Text> = [
+  "num_leaves=3",
+  "split_feature=1 0",
+  "threshold=inf -2.5e-1",
+  "decision_type=10 2",
+  "left_child=1 -3",
+  "right_child=-1 -2",
+  "leaf_value=1 2 3",
+]
+
+// The tree with these lines is the file's second.
+fn file_with(lines: [Text]) -> Text { "{header}{stump}Tree=1\n{lines.join("\n")}\nend of trees\n" }
+
+// Puts the line in place of the one with its key.
+fn changed(line: Str) -> Text {
+  file_with(tree_lines.map(usual => if usual.cut('=').0 == line.cut('=').0 {
+    copy line
+  } else {
+    usual
+  }))
+}
+
+fn refusal(file: [u8]) -> Text? {
+  _ = parse(file) catch e { return "{e}" }
+  none
+}
+
+fn usual_model() -> SavedModel {
+  splits: List<SavedSplit> = [
+    SavedSplit { feature: 1, threshold: F64.infinity(), decision: 10, left: 1, right: -1 },
+    SavedSplit { feature: 0, threshold: -0.25, decision: 2, left: -3, right: -2 },
+  ]
+
+  SavedModel {
+    features: ["a", "b"],
+    trees: [SavedTree { splits: [], leaves: [7.0] }, SavedTree { splits, leaves: [1.0, 2.0, 3.0] }],
+  }
+}
+
+test "the keys may come in any order, with either line end and extra spaces" {
+  file = file_with(each(tree_lines, tree_lines.reversed()))
+  expect parse(file.replace("\n", each("\n", "\r\n", " \n\n"))) == usual_model()
+  expect parse(each("", "\u{feff}") + file.trim_end()) == usual_model()
+  expect parse(changed("leaf_value= 1  2 3 ")) == usual_model()
+}
+
+test "other keys and lines, and all after the end, are ignored, whatever their bytes" {
+  noise: List<u8> = concat(["thresholds=1\nthreshold\nTree\nx=1\nx=1\nis_linear=0\n", [0xff, '\n']])
+  start = concat([noise, "num_tree_per_iteration=1\nnum_leaves=31\n", header, stump, noise])
+  after = concat(["end of trees\naverage_output\nTree=2\nend of trees\n", header, noise])
+  expect parse(concat([start, "Tree=\n", tree_lines.join("\n"), "\n", after])) == usual_model()
+}
+
+test "a tree of one leaf may have the splits' lists, if they're empty" {
+  key = each("split_feature", "threshold", "decision_type", "left_child", "right_child")
+  expect parse("{header}{stump}{key}=\nend of trees").trees == [usual_model().trees[0]]
+  expect refusal("{header}{stump}{key}=0\nend of trees")
+    == "tree 1: '{key}' needs 0 entries, but has 1"
+}
+
+test "each of a tree's keys is needed once, with the right number of entries" {
+  line = each(tree_lines)
+  (key, count) = (line.cut('=').0, line.count(" ") + 1)
+  expect refusal(file_with(tree_lines.filter(other => other != line)))
+    == "tree 2: '{key}' is absent"
+  expect refusal(file_with(tree_lines + [line])) == "tree 2: '{key}' is repeated"
+  needs = "tree 2: '{key}' needs {count.with_noun("entry", "entries")}"
+  expect refusal(changed("{line} 0")) == "{needs}, but has {count + 1}"
+  expect refusal(changed("{key}=")) == "{needs}, but has 0"
+}
+
+test "a wrong entry is named" {
+  (start, entries, expected) = each(
+    ("num_leaves=", "0 -1 x 3.0 99999999999999999999", "a count of 1 or more as entry 1"),
+    ("leaf_value=1 2 ", "inf nan 1e999 x", "a finite number as entry 3"),
+    ("split_feature=1 ", "2 -1 a", "a feature's position as entry 2"),
+    ("threshold=1 ", "-inf nan 1e999 Infinity 1,5", "a finite number or inf as entry 2"),
+    ("decision_type=0 ", "1 3 4 6 9 12 -8 258 x", "0, 2, 8 or 10 as entry 2"),
+    (
+      "left_child=1 ",
+      "2 -4 x -9223372036854775808",
+      "one of the tree's splits or leaves as entry 2",
+    ),
+    ("right_child=-1 ", "2 -4 0.5", "one of the tree's splits or leaves as entry 2"),
+  )
+
+  for entry in entries.words() {
+    expect refusal(changed(start + entry)) == "tree 2: '{start.cut('=').0}' needs {expected}"
+  }
+}
+
+test "a huge count of leaves isn't believed" {
+  expect refusal(changed("num_leaves=1000000000000000000"))
+    == "tree 2: 'leaf_value' needs 1,000,000,000,000,000,000 entries, but has 3"
+}
+
+test "a model that we can't represent is refused, wherever it says so" {
+  line = each("average_output", "is_linear=1", "is_linear=", "num_tree_per_iteration=3")
+  message = "'{line.cut('=').0}' marks a kind of model that can't be represented"
+  expect refusal("{line}\r\n" + file_with(tree_lines)) == message
+  expect refusal(file_with(tree_lines + ["is_linear=0", line])) == "tree 2: {message}"
+}
+
+test "the features are listed once, before the trees, and follow our rules" {
+  rest = "{stump}end of trees"
+  expect parse("feature_names=é a=b #c <=\n{rest}").features == ["é", "a=b", "#c", "<="]
+  expect parse("feature_names=\n{rest}").features.is_empty()
+  expect refusal(rest) == "'feature_names' is absent"
+  expect refusal(header + header + rest) == "'feature_names' is repeated"
+  expect refusal("feature_names=a b a\n{rest}") == "'feature_names' lists 'a' more than once"
+  expect refusal(header + stump + header + rest)
+    == "tree 1: 'feature_names' belongs before the first tree"
+  expect refusal(concat(["feature_names=a b", [each(0x09, 0x1b, 0xff)], "c\n", rest]))
+    == "'feature_names' needs a UTF-8 name with no control character as entry 2"
+}
+
+test "a file that's cut short anywhere, or has no trees, is refused" {
+  file = file_with(tree_lines).trim_end()
+  for size in 0..file.size { expect refusal(file[..size]) == "'end of trees' is absent" }
+  expect refusal("{header}end of trees\n{stump}") == "'Tree=' is absent"
+}
