@@ -6,8 +6,10 @@ import system
 import ./binary_format
 import ./drifting
 import ./exporting
+import ./importing
 import ./models { Model }
 import ./report
+import ./saved_format
 import ./text_format
 import ./training { Samples }
 
@@ -18,6 +20,7 @@ data Options { command: Command }
 type Command =
   | export(model: cli.File, csv: cli.File, out: cli.File)  // write a compact model, and a report
   | show(file: cli.File)                                   // print a compact model as text
+  | import(saved: cli.File)                                // print a trainer's saved model as text
 
 Options is cli.Cli { command as "COMMAND" }
 
@@ -61,6 +64,7 @@ fn run(command: Command) {
   match command {
     :export(model, csv, out) => export(model.path(), csv.path(), out.path())
     :show(file) => show(file.path())
+    :import(saved) => import_saved(saved.path())
   }
 }
 
@@ -117,6 +121,26 @@ fn export(model_path: Path, csv_path: Path, out: Path) {
 fn show(path: Path) {
   file = io.read(path)
   model = binary_format.decode(file) catch e { fail Refusal { path, reason: "{e}" } }
+  io.write_stdout(text_format.print(model))
+}
+
+fn import_saved(path: Path) {
+  // A success prints the conversion of all that the parser made of the whole file.
+  claim if succeeds {
+    any io.read(source, _) returned bytes {
+      source == path and any saved_format.parse(contents) returned saved {
+        contents == bytes and any importing.convert(original) returned model {
+          identical(original, saved) and any text_format.print(shown) returned text {
+            shown == model and io.printed() == text
+          }
+        }
+      }
+    }
+  }
+
+  file = io.read(path)
+  saved = saved_format.parse(file) catch e { fail Refusal { path, reason: "{e}" } }
+  model = importing.convert(saved) catch e { fail Refusal { path, reason: "{e}" } }
   io.write_stdout(text_format.print(model))
 }
 
