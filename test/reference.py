@@ -9,7 +9,9 @@ import re
 import resource
 import struct
 import subprocess
+import sys
 import zlib
+from collections import namedtuple
 
 rng = random.Random(1)
 HALVES = sorted(x for x in struct.unpack("<65536e", struct.pack("<65536H", *range(65536))) if math.isfinite(x))
@@ -19,14 +21,23 @@ def run(*arguments):
     return subprocess.run([os.environ["PROGRAM"], *arguments], check=True, stdout=subprocess.PIPE, text=True).stdout
 
 
-# A tree is a list of nodes in preorder. A node is (feature, number), and a leaf's feature is None.
+# A tree is a list of nodes in preorder. A leaf's feature is None, and a row's missing value is a NaN.
+Node = namedtuple("Node", "feature number side", defaults=[None])
+
+
+def goes_left(split, row):
+    value = row[split.feature]
+    return split.side == "left" if math.isnan(value) else value <= split.number
+
+
 def export(names, trees, rows, copies=1):
     with open("model", "w") as out:
         out.writelines(f"feature {name}\n" for name in names)
         for tree in trees:
             out.write("tree\n")
-            for feature, number in tree:
-                out.write(f"leaf {number}\n" if feature is None else f"split {names[feature]} <= {number}\n")
+            for feature, number, side in tree:
+                ending = f" missing {side}" if side else ""
+                out.write(f"leaf {number}\n" if feature is None else f"split {names[feature]} <= {number}{ending}\n")
     with open("csv", "w") as out:
         out.write(",".join(names) + "\n")
         out.write("".join(",".join(map(str, row)) + "\n" for row in rows) * copies)
@@ -36,7 +47,7 @@ def export(names, trees, rows, copies=1):
 # Follows the layout in README.md.
 def read_back():
     data = open("out", "rb").read()
-    assert data[:4] == b"HTR\x01" and data[-4:] == struct.pack("<I", zlib.crc32(data[:-4]))
+    assert data[:3] == b"HTR" and data[-4:] == struct.pack("<I", zlib.crc32(data[:-4]))
     body = io.BytesIO(data[4:-4])
 
     def varint():
@@ -48,24 +59,37 @@ def read_back():
 
     def node():
         tag = varint()
-        return (tag // 2 - 1 if tag >= 2 else None, number("<d" if tag % 2 else "<e"))
+        return Node(tag // 2 - 1 if tag >= 2 else None, number("<d" if tag % 2 else "<e"))
 
     assert number("<d") == 0
     names = [body.read(varint()).decode() for _ in range(varint())]
     trees = [[node() for _ in range(varint())] for _ in range(varint())]
-    assert body.read() == b""
+    splits = [(tree, at) for tree in trees for at, node in enumerate(tree) if node.feature is not None]
+    rest = body.read()
+    assert (data[3], len(rest)) == ((2, (len(splits) + 3) // 4) if any(rest) else (1, 0))
+    codes = [byte >> shift & 3 for byte in rest for shift in (0, 2, 4, 6)]
+    assert not any(codes[len(splits) :])
+    for (tree, at), code in zip(splits, codes):
+        tree[at] = tree[at]._replace(side=[None, "left", "right"][code])
     return names, trees
 
 
 def random_tree(depth, threshold_for, features):
     if depth == 0 or rng.random() < 0.03:
-        return [(None, rng.gauss(0, 0.1))]
+        return [Node(None, rng.gauss(0, 0.1))]
     feature = rng.randrange(features)
     left, right = (random_tree(depth - 1, threshold_for, features) for _ in range(2))
-    return [(feature, threshold_for(feature))] + left + right
+    return [Node(feature, threshold_for(feature))] + left + right
 
 
-def check_against_plain_version():
+# Every split on the first three features names a side, and only some of the others do.
+def with_side(node):
+    if node.feature is None:
+        return node
+    return node._replace(side=rng.choice(["left", "right"] + [None] * (node.feature >= 3)))
+
+
+def check_against_plain_version(has_missing):
     draws = [
         lambda: rng.gauss(0, 1),
         lambda: rng.randrange(5),
@@ -76,6 +100,13 @@ def check_against_plain_version():
     names = [f"f{i}" for i in range(len(draws))]
     rows = [[draw() for draw in draws] for _ in range(10_000)]
     trees = [random_tree(7, lambda feature: draws[feature](), len(draws)) for _ in range(30)]
+    if has_missing:
+        trees = [list(map(with_side, tree)) for tree in trees]
+
+        # The first blocks of rows have no missing value, and so take the walk's other branch.
+        for row in rows[6000:]:
+            row[:3] = [math.nan if rng.random() < 0.3 else value for value in row[:3]]
+
     report = export(names, trees, rows)
     saved_names, saved_trees = read_back()
     assert saved_names == names and list(map(len, saved_trees)) == list(map(len, trees))
@@ -83,9 +114,10 @@ def check_against_plain_version():
     before, after, kept = [0.0] * len(rows), [0.0] * len(rows), []
     for index, (tree, saved) in enumerate(zip(trees, saved_trees)):
         waiting = [range(len(rows))]
-        for at, ((feature, old), (saved_feature, new)) in enumerate(zip(tree, saved)):
+        for at, (node, saved_node) in enumerate(zip(tree, saved)):
+            feature, old, new = node.feature, node.number, saved_node.number
             reaching = waiting.pop()
-            assert saved_feature == feature
+            assert (saved_node.feature, saved_node.side) == (feature, node.side)
             if feature is None:
                 assert new == struct.unpack("<e", struct.pack("<e", old))[0]
                 for i in reaching:
@@ -93,12 +125,12 @@ def check_against_plain_version():
                     after[i] += new
                 continue
 
-            assert all((rows[i][feature] <= old) == (rows[i][feature] <= new) for i in reaching)
-            left = [i for i in reaching if rows[i][feature] <= old]
-            right = [i for i in reaching if rows[i][feature] > old]
+            assert all(goes_left(node, rows[i]) == goes_left(saved_node, rows[i]) for i in reaching)
+            left = [i for i in reaching if goes_left(node, rows[i])]
+            right = [i for i in reaching if not goes_left(node, rows[i])]
             waiting += [right, left]
-            low = max((rows[i][feature] for i in left), default=-math.inf)
-            high = min((rows[i][feature] for i in right), default=math.inf)
+            low = max((rows[i][feature] for i in left if not math.isnan(rows[i][feature])), default=-math.inf)
+            high = min((rows[i][feature] for i in right if not math.isnan(rows[i][feature])), default=math.inf)
             fitting = HALVES[bisect.bisect_left(HALVES, low) : bisect.bisect_left(HALVES, high)]
             if fitting:
                 assert new in fitting and abs(new - old) == min(abs(x - old) for x in fitting)
@@ -127,7 +159,7 @@ def check_many_samples():
 
 def check_deep_tree():
     depth = 200_000
-    chain = [(0, 1000.0)] * depth + [(None, 0.5)] * (depth + 1)
+    chain = [Node(0, 1000.0)] * depth + [Node(None, 0.5)] * (depth + 1)
     assert f"splits: {depth} half" in export(["a"], [chain], [[1], [2000]])
     assert read_back() == (["a"], [chain])
     assert run("show", "out").count("split a <= 1000 ") == depth
@@ -135,8 +167,70 @@ def check_deep_tree():
 
 def check_many_features():
     names = [f"f{i}" for i in range(100_000)]
-    export(names, [[(99_999, 2048.5), (None, 1), (None, 2)]], [[0] * 99_999 + [2048.25]], copies=20)
-    assert read_back() == (names, [[(99_999, 2050), (None, 1), (None, 2)]])
+    export(names, [[Node(99_999, 2048.5), Node(None, 1), Node(None, 2)]], [[0] * 99_999 + [2048.25]], copies=20)
+    assert read_back() == (names, [[Node(99_999, 2050), Node(None, 1), Node(None, 2)]])
+
+
+# Grows a tree as a trainer does, by splitting one leaf at a time. Returns the lists that it would save.
+def grown_tree(leaf_count, features, choose_leaf):
+    def any_float():
+        number = struct.unpack("<d", rng.randbytes(8))[0]
+        return rng.choice([number if math.isfinite(number) else 0.0, -0.0, rng.gauss(0, 1)])
+
+    left, right, parents = [], [], {}
+    for split in range(leaf_count - 1):
+        leaf = ~choose_leaf(split + 1)
+        if leaf in parents:
+            children, parent = parents[leaf]
+            children[parent] = split
+        left.append(leaf)
+        right.append(~(split + 1))
+        parents[leaf], parents[right[-1]] = (left, split), (right, split)
+
+    return {
+        "num_leaves": [leaf_count],
+        "split_feature": [rng.randrange(features) for _ in left],
+        "threshold": [math.inf if rng.random() < 0.1 else any_float() for _ in left],
+        "decision_type": [rng.choice([0, 2, 8, 10]) for _ in left],
+        "left_child": left,
+        "right_child": right,
+        "leaf_value": [any_float() for _ in range(leaf_count)],
+    }
+
+
+# Compares each number that's printed, by its bits, with the one that was saved.
+def check_import(names, trees):
+    with open("saved", "w") as out:
+        out.write(f"feature_names={' '.join(names)}\n")
+        for index, tree in enumerate(trees):
+            out.write(f"Tree={index}\n")
+            out.writelines(f"{key}={' '.join(format(x, '.17g') for x in entries)}\n" for key, entries in tree.items())
+        out.write("end of trees\n")
+
+    start, *printed_trees = re.split(r"\ntree  # \d+\n", run("import", "saved"))
+    assert start.splitlines() == [f"feature {name}" for name in names] + ["base 0"]
+    assert len(printed_trees) == len(trees)
+    for tree, printed in zip(trees, printed_trees):
+        waiting = [0 if tree["threshold"] else -1]
+        for line in printed.splitlines():
+            words, place = line.partition("#")[0].split(), waiting.pop()
+            if place < 0:
+                assert float(words.pop(1)).hex() == tree["leaf_value"][~place].hex() and words == ["leaf"]
+                continue
+
+            threshold = tree["threshold"][place]
+            side = {8: "right", 10: "left"}.get(tree["decision_type"][place], "left" if 0 <= threshold else "right")
+            assert float(words.pop(3)).hex() == min(threshold, sys.float_info.max).hex()
+            assert words == ["split", names[tree["split_feature"][place]], "<=", "missing", side]
+            waiting += [tree["right_child"][place], tree["left_child"][place]]
+
+        assert not waiting
+
+
+def check_imports():
+    names = [f"f{i}" for i in range(100_000)]
+    check_import(names, [grown_tree(rng.randrange(1, 64), len(names), rng.randrange) for _ in range(2000)])
+    check_import(["a"], [grown_tree(200_000, 1, lambda count: count - 1)])
 
 
 # Exports 380 MB of one row. Returns the result and its processor time, which a busy machine changes little.
@@ -164,8 +258,10 @@ def check_refusal_is_quick():
         assert seconds < 3 * export_seconds + 0.5, f"{message}: {seconds:.1f} s, against {export_seconds:.1f} s"
 
 
-check_against_plain_version()
+check_against_plain_version(has_missing=False)
+check_against_plain_version(has_missing=True)
 check_many_samples()
 check_deep_tree()
 check_many_features()
+check_imports()
 check_refusal_is_quick()
