@@ -6,6 +6,8 @@
 
 must only panic explicitly
 
+part proofs/binary_format
+
 import crc
 import cursor
 import half { F16 }
@@ -133,6 +135,19 @@ fn read_model(edit input: cursor.Cursor, version: Version) -> Model {
   base = read_full(edit input)
   features = read_names(edit input)
   var trees = read_trees(edit input)
+  prove every model: Model {
+    if version == version_of(model) and (old input.rest).starts_with(model_bytes(model)) {
+      base == model.base
+        and features == model.features
+        and trees == model.trees.map(bare_tree)
+        and sides_of(trees).size == sides_of(model.trees).size
+        and old input.rest
+          == full_bytes(base) + names_bytes(features) + trees_bytes(model.trees) + input.rest
+    }
+  } by {
+    same_count(model.trees)
+  }
+
   if version == 2 {
     set_sides(edit trees, read_sides(edit input, list_sides(trees).size))
   }
@@ -382,19 +397,72 @@ fn list_sides(trees: [Tree]) -> List<Side?> {
 }
 
 fn set_sides(edit trees: [Tree], sides: [Side?]) {
+  proved require sides.size == sides_of(trees).size
   claim every original: List<Tree> {
     if old trees == original.map(bare_tree) and sides == sides_of(original) { trees == original }
   }
 
   var next = 0
-  for edit tree in trees {
-    for edit node in tree.nodes {
-      :split(feature, threshold, _) = node else continue
-      missing = sides.get(next) else panic("a side was read for each split")
-      node = :split(feature, threshold, missing)
-      next += 1
+  for i in 0..trees.size {
+    invariant next == sides_of((old trees)[..i]).size
+    invariant every later in i..trees.size { trees[later] == (old trees)[later] }
+    invariant every original: List<Tree> {
+      if old trees == original.map(bare_tree) and sides == sides_of(original) {
+        next == sides_of(original[..i]).size and trees[..i] == original[..i]
+      }
+    }
+
+    proof sides_around(old trees, i)
+    prove every original: List<Tree> {
+      if old trees == original.map(bare_tree) and sides == sides_of(original) {
+        next == sides_of(original[..i]).size
+          and sides_in(original[i].nodes).is_prefix_of(sides[next..])
+      }
+    } by {
+      sides_around(original, i)
+    }
+
+    next += set_tree_sides(edit trees[i].nodes, sides[next..])
+  }
+}
+
+// Returns how many of the sides it used.
+fn set_tree_sides(edit nodes: [Node], sides: [Side?]) -> Size {
+  proved require sides.size >= sides_in(nodes).size
+  claim result == sides_in(old nodes).size
+  claim every original: Tree {
+    if old nodes == original.nodes.map(bare_node) and sides_in(original.nodes).is_prefix_of(sides) {
+      nodes == original.nodes and result == sides_in(original.nodes).size
     }
   }
+
+  var next = 0
+  for i in 0..nodes.size {
+    invariant next == sides_in((old nodes)[..i]).size
+    invariant every later in i..nodes.size { nodes[later] == (old nodes)[later] }
+    invariant every original: Tree {
+      if old nodes == original.nodes.map(bare_node)
+          and sides_in(original.nodes).is_prefix_of(sides) {
+        next == sides_in(original.nodes[..i]).size and nodes[..i] == original.nodes[..i]
+      }
+    }
+
+    :split(feature, threshold, _) = nodes[i] else continue
+    proof side_is_listed(old nodes, i)
+    prove every original: Tree {
+      if old nodes == original.nodes.map(bare_node)
+          and sides_in(original.nodes).is_prefix_of(sides) {
+        sides[next] == original.nodes[i].missing_side()
+      }
+    } by {
+      side_is_listed(original.nodes, i)
+    }
+
+    nodes[i] = :split(feature, threshold, sides[next])
+    next += 1
+  }
+
+  next
 }
 
 // Four sides fill a byte, from its low end.
@@ -422,14 +490,27 @@ table code_of(missing: Side?) -> u8 {
 fn put_sides(edit out: List<u8>, sides: [Side?]) {
   claim out == old out + sides_bytes(sides)
 
-  for group in sides.chunks(4) {
-    var byte = u8(0)
-    for place, side in group { byte |= code_of(side) << (2 * place) }
-    out.push(byte)
+  for at in 0..sides.size.ceil_div(4) {
+    invariant out == old out + sides_bytes(sides)[..at]
+
+    out.push(pack(sides[4 * at..].first_items(4)))
   }
 }
 
+fn pack(group: [Side?]) -> u8 {
+  claim result
+    == code_at(group, 0) + 4 * code_at(group, 1) + 16 * code_at(group, 2) + 64 * code_at(group, 3)
+
+  var byte = u8(0)
+  for place in 0..4 {
+    if place < group.size { byte |= code_of(group[place]) << (2 * place) }
+  }
+
+  byte
+}
+
 fn read_sides(edit input: cursor.Cursor, count: Size) -> List<Side?> {
+  claim if succeeds { result.size == count }
   claim every sides: List<Side?> {
     if count == sides.size and (old input.rest).starts_with(sides_bytes(sides)) {
       succeeds and result == sides and old input.rest == sides_bytes(sides) + input.rest
@@ -437,13 +518,27 @@ fn read_sides(edit input: cursor.Cursor, count: Size) -> List<Side?> {
   }
 
   bytes = input.bytes(count.ceil_div(4))
-  var sides = List<Side?>()
+  var found = List<Side?>()
   for at in 0..4 * bytes.size {
-    code = (bytes[at / 4] >> (2 * (at % 4))) & 3
-    if at < count { sides.push(side_of(code)) } else if code != 0 { fail Damage.bad_layout }
+    invariant found.size == min(at, count)
+    invariant every sides: List<Side?> {
+      if count == sides.size and bytes == sides_bytes(sides) { found == sides[..found.size] }
+    }
+
+    code = unpack(bytes, at)
+    if at < count { found.push(side_of(code)) } else if code != 0 { fail Damage.bad_layout }
   }
 
-  sides
+  found
+}
+
+fn unpack(bytes: [u8], at: Size) -> u8 {
+  require at < 4 * bytes.size
+  claim every sides: List<Side?> {
+    if bytes == sides_bytes(sides) { result == code_at(sides, at) }
+  }
+
+  (bytes[at / 4] >> (2 * (at % 4))) & 3
 }
 
 fn side_of(code: u8) -> Side? fails Damage {

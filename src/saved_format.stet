@@ -98,6 +98,12 @@ fn Section.entries(self, key: Str) -> List<[u8]> fails Error {
 // A list that needs no entries may be left out.
 fn Section.list<T>(self, key: Str, count: Int, expected: Str, read_entry: fn([u8]) -> T?) -> List<T>
     fails Error {
+  claim if succeeds {
+    result.size == count and every item in result {
+      any entry: List<u8> { identical(read_entry(entry), some(item)) }
+    }
+  }
+
   if count == 0 and @values(key).is_empty() { return [] }
   entries = @entries(key)
   if entries.size != count { fail @error(key, :wrong_count(entries.size, count)) }
@@ -113,6 +119,8 @@ fn Section.feature_names(self) -> List<Text> fails Error {
   key = "feature_names"
   var names = Set<Text>()
   for at, entry in @entries(key) {
+    invariant every name in names { models.is_feature_name(name) }
+
     name = feature_name(entry)
       else fail @error(key, :bad_entry(at, "a UTF-8 name with no control character"))
 
