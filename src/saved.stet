@@ -51,10 +51,14 @@ pub spec fn SavedTree.leaf_from(self, place: Int, row: [F64], steps_left: Int) -
   @leaf_from(if split.sends_left(row) { split.left } else { split.right }, row, steps_left - 1)
 }
 
-// A missing value, which is a NaN, goes right for 8, goes left for 10, and otherwise counts as 0.
+// A NaN stands for a missing value.
 pub spec fn SavedSplit.sends_left(self, row: [F64]) -> Bool {
   value = row.get(@feature) else 0.0
-  if not value.is_nan() { return value <= @threshold }
+  if value.is_nan() { @sends_missing_left() } else { value <= @threshold }
+}
+
+// With a decision of 0 or 2, a missing value counts as 0.
+pub spec fn SavedSplit.sends_missing_left(self) -> Bool {
   match @decision {
     8 => false
     10 => true
