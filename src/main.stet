@@ -162,6 +162,17 @@ fn read_samples(path: Path, model: Model) -> Samples {
   proved require model.is_well_formed()
   claim if succeeds { result.is_well_formed() }
 
+  // No split is left to guess a missing value's side.
+  claim if succeeds {
+    every sample in result.rows() {
+      every feature, value in sample {
+        if value.is_nan() {
+          every tree in model.trees { models.names_sides(tree.nodes, feature) }
+        }
+      }
+    }
+  }
+
   // They're all that the parser made of the whole file.
   claim if succeeds {
     any training.parse(contents, names, allowed, _) returned samples {

@@ -36,6 +36,21 @@ pub spec fn Samples.is_well_formed(self) -> Bool {
   every block in @blocks { block.is_well_formed(@width) }
 }
 
+// Each missing value is that of a feature that may be missing.
+pub spec fn lacks_only(sample: [F64], may_be_missing: [Bool]) -> Bool {
+  every feature, value in sample {
+    if value.is_nan() { may_be_missing.get(feature) == true }
+  }
+}
+
+spec fn Block.lacks_only(self, may_be_missing: [Bool]) -> Bool {
+  every at, value in @values {
+    if value.is_nan() {
+      may_be_missing.size > 0 and may_be_missing[at % may_be_missing.size]
+    }
+  }
+}
+
 pub type Problem =
   | syntax(csv.ErrorKind)
   | missing_column(Text)
@@ -71,6 +86,9 @@ pub fn parse(
 ) -> Samples fails Error {
   require may_be_missing.size == features.size, block_bytes > 0
   claim if succeeds { result.width == features.size and result.is_well_formed() }
+  claim if succeeds {
+    every sample in result.rows() { lacks_only(sample, may_be_missing) }
+  }
 
   // The first block starts right at the header, so no other block can be the one that has it.
   start = header_start(text)
@@ -82,20 +100,27 @@ pub fn parse(
 
   bounds.push(text.size)
 
-  blocks = parallel.filled_by(bounds.size - 1, index => {
-    // A reader drops a byte-order mark at the start of its text, so each later block begins with
-    // the line end before it, which reads as a blank line.
-    from = if index == 0 { start } else { bounds[index] - 1 }
-    rows = text[from..bounds[index + 1]]
-    layout.read_block(rows, may_be_missing, has_header: index == 0) catch error {
-      fail BadBlock { from, error }
-    }
-  }) catch first {
-    fail first.error.after(text[..first.from])
+  blocks = layout.read_blocks(text, bounds, may_be_missing)
+  if blocks.all(block => block.count == 0) { fail Error { line: 1, problem: :no_samples } }
+  prove every block in blocks {
+    every sample in block.rows(features.size) { lacks_only(sample, may_be_missing) }
+  } by {
+    rows_lack_only(block, may_be_missing)
   }
 
-  if blocks.all(block => block.count == 0) { fail Error { line: 1, problem: :no_samples } }
   Samples { width: features.size, blocks }
+}
+
+proof fn rows_lack_only(block: Block, may_be_missing: [Bool]) {
+  spec width = may_be_missing.size
+
+  require block.lacks_only(may_be_missing)
+
+  claim every sample in block.rows(width) { lacks_only(sample, may_be_missing) }
+
+  prove every row in 0..block.count {
+    every feature in 0..width { (row * width + feature) % width == feature }
+  }
 }
 
 // An error whose line counts from the block's start. Many blocks may fail, so the lines before a
@@ -140,9 +165,33 @@ fn read_header(text: Str, features: [Text]) -> Layout fails Error {
   Layout { names, feature_columns }
 }
 
+fn Layout.read_blocks(self, text: Str, bounds: [Int], may_be_missing: [Bool]) -> List<Block>
+    fails Error {
+  require bounds.size > 0, may_be_missing.size == @feature_columns.size
+  claim if succeeds {
+    every block in result {
+      block.is_well_formed(@feature_columns.size) and block.lacks_only(may_be_missing)
+    }
+  }
+
+  parallel.filled_by(bounds.size - 1, index => {
+    // A reader drops a byte-order mark at the start of its text, so each later block begins with
+    // the line end before it, which reads as a blank line.
+    from = if index == 0 { bounds[0] } else { bounds[index] - 1 }
+    rows = text[from..bounds[index + 1]]
+    @read_block(rows, may_be_missing, has_header: index == 0) catch error {
+      fail BadBlock { from, error }
+    }
+  }) catch first {
+    fail first.error.after(text[..first.from])
+  }
+}
+
 fn Layout.read_block(self, text: Str, may_be_missing: [Bool], has_header: Bool) -> Block
     fails Error {
+  require may_be_missing.size == @feature_columns.size
   claim if succeeds { result.is_well_formed(@feature_columns.size) }
+  claim if succeeds { result.lacks_only(may_be_missing) }
 
   var reader = csv.reader(text, ','), block = Block {}
   if has_header { _ = next_row(edit reader) }
@@ -154,6 +203,7 @@ fn Layout.read_block(self, text: Str, may_be_missing: [Bool], has_header: Bool) 
     for feature, column in @feature_columns {
       invariant block.values.size == block.count * @feature_columns.size + feature
       invariant every value in block.values { is_value(value) }
+      invariant block.lacks_only(may_be_missing)
 
       value = read_cell(reader.row[column].trim(), may_be_missing[feature])
         else fail Error { line: reader.line, problem: :bad_number(@names[column]) }
