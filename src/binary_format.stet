@@ -405,7 +405,6 @@ fn set_sides(edit trees: [Tree], sides: [Side?]) {
   var next = 0
   for i in 0..trees.size {
     invariant next == sides_of((old trees)[..i]).size
-    invariant every later in i..trees.size { trees[later] == (old trees)[later] }
     invariant every original: List<Tree> {
       if old trees == original.map(bare_tree) and sides == sides_of(original) {
         next == sides_of(original[..i]).size and trees[..i] == original[..i]
@@ -413,14 +412,6 @@ fn set_sides(edit trees: [Tree], sides: [Side?]) {
     }
 
     proof sides_around(old trees, i)
-    prove every original: List<Tree> {
-      if old trees == original.map(bare_tree) and sides == sides_of(original) {
-        next == sides_of(original[..i]).size
-          and sides_in(original[i].nodes).is_prefix_of(sides[next..])
-      }
-    } by {
-      sides_around(original, i)
-    }
 
     next += set_tree_sides(edit trees[i].nodes, sides[next..])
   }
@@ -439,7 +430,6 @@ fn set_tree_sides(edit nodes: [Node], sides: [Side?]) -> Size {
   var next = 0
   for i in 0..nodes.size {
     invariant next == sides_in((old nodes)[..i]).size
-    invariant every later in i..nodes.size { nodes[later] == (old nodes)[later] }
     invariant every original: Tree {
       if old nodes == original.nodes.map(bare_node)
           and sides_in(original.nodes).is_prefix_of(sides) {
@@ -448,15 +438,6 @@ fn set_tree_sides(edit nodes: [Node], sides: [Side?]) -> Size {
     }
 
     :split(feature, threshold, _) = nodes[i] else continue
-    proof side_is_listed(old nodes, i)
-    prove every original: Tree {
-      if old nodes == original.nodes.map(bare_node)
-          and sides_in(original.nodes).is_prefix_of(sides) {
-        sides[next] == original.nodes[i].missing_side()
-      }
-    } by {
-      side_is_listed(original.nodes, i)
-    }
 
     nodes[i] = :split(feature, threshold, sides[next])
     next += 1

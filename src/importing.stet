@@ -42,12 +42,6 @@ pub fn convert(original: SavedModel) -> Model fails Error {
 
   var trees = List<Tree>()
   for index, tree in original.trees {
-    invariant trees.size == index and every done, converted in trees {
-      converted.is_well_formed(original.features.size)
-        and reaches_same_leaves(converted.nodes, original.trees[done])
-        and has_same_nodes(converted.nodes, original.trees[done])
-    }
-
     trees.push(convert_tree(tree, proof_only(original.features.size)) catch link {
       fail Error { tree: index, link }
     })
@@ -104,7 +98,6 @@ fn convert_tree(tree: SavedTree, feature_count: ProofOnly<Size>) -> Tree fails B
 
   places = preorder(tree, feature_count)
   converted = Tree { nodes: places.map(place => node_at(tree, place)) }
-  prove are_nodes_at(converted.nodes, tree, places)
   proof is_a_tree(converted, tree, places, feature_count)
   prove every row: List<F64> {
     if training.is_sample(row) {
@@ -131,7 +124,6 @@ fn preorder(tree: SavedTree, feature_count: ProofOnly<Size>) -> List<Int> fails 
   var places = List<Int>(), waiting: List<Int> = [tree.root()]
   while waiting.pop() is some(place) {
     invariant is_start_of_preorder(places, tree) and waiting == waiting_after(tree, places)
-    invariant every next in waiting { tree.has_place(next) }
     invariant places.size == is_reached.count(flag => flag)
     invariant every at, flag in is_reached {
       if flag { places.has(at - tree.leaves.size) }

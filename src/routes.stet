@@ -118,6 +118,8 @@ pub fn Route.merge(edit self, other: Route) {
   @seen = proof_only(@seen + other.seen)
   for at, step in other.steps {
     invariant are_tight(@steps, @nodes, @seen) and are_within(@steps, old @steps)
+
+    // The gaps that are merged so far are within the other route's too.
     invariant are_within(@steps[..at], other.steps[..at])
 
     edit merged = @steps[at]
@@ -225,6 +227,7 @@ fn descend(
 
   var places = [u32(0); lanes]
   for level in 0..depth {
+    // The gaps only narrow, and each sample has narrowed those on its way so far.
     invariant are_tight(steps, nodes, walk.seen) and are_within(steps, old steps)
     invariant every i in 0..lanes { has_come_to(places[i], steps, nodes, group[i]) }
 
@@ -233,6 +236,7 @@ fn descend(
 
     var moved = u32(0)
     for lane in 0..lanes {
+      // The same holds within a level, where the lanes that are done are one level further down.
       invariant are_tight(steps, nodes, walk.seen) and are_within(steps, old steps)
       invariant every i in 0..lanes { has_come_to(places[i], steps, nodes, group[i]) }
       invariant every i in 0..lanes { height(nodes, places[i]) <= depth - level }
@@ -250,6 +254,7 @@ fn descend(
     if moved == 0 { break }
   }
 
+  // Each sample has come to a leaf.
   prove every i in 0..lanes { not paths.is_split(nodes, places[i]) }
   prove every lane, sample in group {
     clear(steps, nodes, sample)

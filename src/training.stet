@@ -117,10 +117,6 @@ proof fn rows_lack_only(block: Block, may_be_missing: [Bool]) {
   require block.lacks_only(may_be_missing)
 
   claim every sample in block.rows(width) { lacks_only(sample, may_be_missing) }
-
-  prove every row in 0..block.count {
-    every feature in 0..width { (row * width + feature) % width == feature }
-  }
 }
 
 // An error whose line counts from the block's start. Many blocks may fail, so the lines before a

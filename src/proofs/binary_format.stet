@@ -8,15 +8,6 @@ proof fn sides_around(trees: [Tree], at: Int) {
     == sides_of(trees[..at]) + sides_in(trees[at].nodes) + sides_of(trees[at + 1..])
 }
 
-proof fn side_is_listed(nodes: [Node], at: Int) {
-  require 0 <= at < nodes.size, nodes[at] is :split(_, _, _)
-  claim sides_in(nodes[..at]).size < sides_in(nodes).size
-  claim sides_in(nodes)[sides_in(nodes[..at]).size] == nodes[at].missing_side()
-
-  prove sides_in(nodes)
-    == sides_in(nodes[..at]) + [nodes[at].missing_side()] + sides_in(nodes[at + 1..])
-}
-
 proof fn same_count(trees: [Tree]) {
   claim sides_of(trees.map(bare_tree)).size == sides_of(trees).size
 

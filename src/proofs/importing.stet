@@ -40,9 +40,6 @@ proof fn is_a_tree(converted: Tree, tree: SavedTree, places: [Int], feature_coun
   claim converted.is_well_formed(feature_count)
 
   counts_agree(converted.nodes, tree, places, places.size)
-  prove every at in 0..places.size { models.missing_subtrees(converted.nodes[..at]) > 0 } by {
-    counts_agree(converted.nodes, tree, places, at)
-  }
 }
 
 // Listing a whole subtree takes just its root from the places that are waiting.
@@ -59,13 +56,9 @@ proof fn follows_links(nodes: [Node], tree: SavedTree, places: [Int], at: Int) {
     right < nodes.size and places[at + 1] == split.left and places[right] == split.right
   }
 
-  spec below = without_last(waiting_after(tree, places[..at]))
   if tree.splits.get(places[at]) is some(split) {
-    prove waiting_after(tree, places[..at + 1]) == below + [split.right, split.left]
-    prove at + 1 < nodes.size and places[at + 1] == split.left
+    // The left child is next, and once its subtree is listed, the right child is.
     follows_links(nodes, tree, places, at + 1)
-    prove waiting_after(tree, places[..right]) == below + [split.right]
-    prove right < nodes.size and places[right] == split.right
     follows_links(nodes, tree, places, right)
   }
 }
@@ -89,12 +82,6 @@ proof fn same_leaf(
 
   if tree.splits.get(places[at]) is some(split) {
     follows_links(nodes, tree, places, at)
-    same_side(nodes, split, row, at)
     same_leaf(nodes, tree, places, row, paths.child(nodes, row, at), steps_left - 1)
   }
-}
-
-proof fn same_side(nodes: [Node], split: SavedSplit, row: [F64], at: Int) {
-  require 0 <= at < nodes.size, is_split_for(nodes[at], split), training.is_sample(row)
-  claim paths.goes_left(nodes, row, at) == split.sends_left(row)
 }

@@ -99,11 +99,6 @@ proof fn gap_is_true(step: Step, nodes: [Node], at: Int, samples: [[F64]]) {
   side_is_true(step.left(), nodes, at, samples)
   side_is_true(step.right(), nodes, at, samples)
   keys.keep_order(value_of(step.right()), paths.number_at(nodes, at))
-  prove every sample in samples {
-    if paths.path(nodes, sample).has(at) {
-      paths.is_outside(paths.value_at(nodes, sample, at), step.gap())
-    }
-  }
 }
 
 proof fn side_is_true(key: u64, nodes: [Node], at: Int, samples: [[F64]]) {
