@@ -43,7 +43,8 @@ None.
   at the splits below, and in the report.
 - In a CSV of one column, an empty line is still skipped, but `""` or a line of only spaces is a missing
   value. With more columns, such a line has too few cells.
-- Neither input of an export marks its end, so one that's cut short is accepted if what's left is valid.
+- Neither input of an export marks its end, so one that's cut short is accepted if what's left is
+  valid.
 - An export replaces an existing output file. The report is printed after the file is saved.
 - OUT is refused if it's one of the inputs, or is where the report goes, as /dev/stdout is. Both the
   model and the report may go to /dev/null.
