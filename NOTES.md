@@ -17,6 +17,8 @@ None.
    shapes don't change.
 8. An imported model sends every row, with or without missing values, to the same leaves as the saved
    one, and keeps every bit of its finite numbers.
+9. The compact file has the same bytes with `--holdout` as without it.
+10. The held-out figures are the true ones for the file that was saved.
 
 ## Other rules
 - Only the samples that reach a split count there.
@@ -25,7 +27,7 @@ None.
   threshold of 0.99999 become 1, and then changes sides in a program that reads it as 32 bits.
 - A threshold may move any distance, unreported, if no training sample is in the way. So 1,700,000,000
   becomes 65,504 if the samples that reach it are all below that, and so does an imported `inf`. New
-  data may then go the other way.
+  data may then go the other way, which `--holdout` measures.
 - A leaf that's too large for a half float is reported and keeps its full precision, as a split does.
 - A threshold may equal the largest value that goes left, but not the smallest that goes right.
 - A side that no sample takes sets no limit on the threshold.
@@ -46,8 +48,12 @@ None.
 - Neither input of an export marks its end, so one that's cut short is accepted if what's left is
   valid.
 - An export replaces an existing output file. The report is printed after the file is saved.
-- OUT is refused if it's one of the inputs, or is where the report goes, as /dev/stdout is. Both the
-  model and the report may go to /dev/null.
+- OUT is refused if it's one of the inputs, which include the held-out FILE, or is where the report
+  goes, as /dev/stdout is. Both the model and the report may go to /dev/null.
+- FILE is refused if a row's prediction overflows 64 bits, before or after the export, or if the
+  change between the two does. Changes that only overflow when they're added up still get their mean.
+- FILE is read last, so a fault in MODEL or CSV is reported first. It may be the training CSV itself.
+- If `--holdout` is given twice, only the last counts.
 - `show` stops indenting at 32 levels.
 - A file of version 2 in which no split names a side is read, though it's never written.
 - In SAVED, only spaces separate a list's entries. Extra spaces there or at a line's end are ignored,
