@@ -19,6 +19,11 @@ fn subtree_end(nodes: [Node], root: Int) -> Int {
   if nodes[root] is :leaf(_) { root + 1 } else { subtree_end(nodes, subtree_end(nodes, root + 1)) }
 }
 
+// The index of the leaf that the sample reaches in each tree.
+pub fn leaves(model: Model, sample: [F64]) -> List<Int> {
+  model.trees.map(tree => path(tree.nodes, sample).last() else panic("a path has a root"))
+}
+
 pub fn predict(model: Model, sample: [F64]) -> F64 {
   var total = model.base.value()
   for tree in model.trees {

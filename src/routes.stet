@@ -41,7 +41,7 @@ fn Step.narrow(edit self, key: u64) {
 // the samples in `seen`.
 pub type Route {
   steps: List<Step>,
-  numbers: List<F64>,
+  pub readonly numbers: List<F64>,
   depth: Int,
   pub readonly nodes: ProofOnly<List<Node>>,
   pub readonly seen: ProofOnly<List<List<F64>>>,
@@ -198,6 +198,20 @@ pub fn Route.walk(
       predictions[first + lane] += @numbers[leaves[lane]]
     }
   }
+}
+
+// The leaf that a sample reaches, whose keys begin at `start`. Unlike `walk`, it narrows no gap.
+pub fn Route.leaf(self, keys: [u64], start: Size) -> u32 {
+  var place = u32(0)
+  for _ in 0..@depth {
+    step = @steps[place]
+    key = keys[start + step.feature]
+    next = step.next[Int(key > step.threshold) + Int(key == missing_key)]
+    if next == place { break }
+    place = next
+  }
+
+  place
 }
 
 // What the steps and keys stand for. `group` has the sample in each lane, and they're all in
