@@ -5,13 +5,8 @@ pub data Drift { samples: Size, largest: F64, worst_sample: Size, mean: F64 }
 
 Drift is Shown {
   fn text(self) -> Text {
-    moved = if @largest == 0.0 {
-      "none"
-    } else {
-      "largest {@largest} (sample {@worst_sample + 1}), mean {@mean}"
-    }
-
-    "samples: {@samples}, none changed sides\nprediction change: {moved}"
+    if @largest == 0.0 { return "none" }
+    "largest {@largest} (sample {@worst_sample + 1}), mean {@mean}"
   }
 }
 

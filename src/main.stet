@@ -6,6 +6,7 @@ import system
 import ./binary_format
 import ./drifting
 import ./exporting
+import ./holdout { Holdout }
 import ./importing
 import ./models { Model }
 import ./report
@@ -14,15 +15,21 @@ import ./text_format
 import ./training { Samples }
 
 // Exports gradient-boosted trees with half floats, keeping each training sample on its side of
-// every split.
+// every split. To see what an export does to other rows, name them with --holdout FILE.
 data Options { command: Command }
 
 type Command =
-  | export(model: cli.File, csv: cli.File, out: cli.File)  // write a compact model, and a report
-  | show(file: cli.File)                                   // print a compact model as text
-  | import(saved: cli.File)                                // print a trainer's saved model as text
+  // write a compact model, and a report
+  | export(model: cli.File, csv: cli.File, out: cli.File, ExportOptions)
+  | show(file: cli.File)     // print a compact model as text
+  | import(saved: cli.File)  // print a trainer's saved model as text
+
+data ExportOptions {
+  holdout: cli.File?,  // also report what the export does to the rows of this CSV
+}
 
 Options is cli.Cli { command as "COMMAND" }
+ExportOptions is cli.Cli { holdout as "--holdout FILE" }
 
 // An input that was read, but can't be used.
 data Refusal { path: Path, reason: Text }
@@ -54,26 +61,29 @@ fn main() -> u8 {
 
 fn run(command: Command) {
   // Each operand keeps its role.
-  claim before export(model_path, csv_path, out_path) {
-    command is :export(model, csv, out)
+  claim before export(model_path, csv_path, out_path, holdout_path) {
+    command is :export(model, csv, out, options)
       and model_path == model.path()
       and csv_path == csv.path()
       and out_path == out.path()
+      and holdout_path == options.holdout?.path()
   }
 
   match command {
-    :export(model, csv, out) => export(model.path(), csv.path(), out.path())
+    :export(model, csv, out, options) =>
+      export(model.path(), csv.path(), out.path(), options.holdout?.path())
     :show(file) => show(file.path())
     :import(saved) => import_saved(saved.path())
   }
 }
 
-fn export(model_path: Path, csv_path: Path, out: Path) {
-  // Nothing is saved but to OUT, once it's known to be neither input.
+fn export(model_path: Path, csv_path: Path, out: Path, holdout_path: Path?) {
+  // Nothing is saved but to OUT, once it's known to be none of the inputs.
   claim before io.save(path, _, _) {
     path == out
       and io.is_same_file(out, model_path) returned false
       and io.is_same_file(out, csv_path) returned false
+      and if holdout_path is some(input) { io.is_same_file(out, input) returned false }
   }
 
   // The model and the report never go to one place, unless both are thrown away.
@@ -98,13 +108,14 @@ fn export(model_path: Path, csv_path: Path, out: Path) {
   // A success has saved the file, and printed that export's report.
   claim exporting.export.calls.size <= 1
   claim if succeeds {
-    io.save returned _ and any report.text(reported) returned text {
+    io.save returned _ and any report.text(reported, _) returned text {
       io.printed() == text
         and any exporting.export(_, _) returned exported { identical(exported, reported) }
     }
   }
 
   if io.is_same_file(out, model_path) or io.is_same_file(out, csv_path) { fail Clash.input }
+  if holdout_path is some(path) and io.is_same_file(out, path) { fail Clash.input }
   if io.is_same_file(out, standard_output()) and not io.is_same_file(out, nowhere()) {
     fail Clash.report
   }
@@ -114,8 +125,18 @@ fn export(model_path: Path, csv_path: Path, out: Path) {
     fail Refusal { path: model_path, reason: "{e}" }
   }
 
+  held_out = holdout_path.map(path => measure_held_out(path, model, exported.model))
   io.save(out, exported.file)
-  io.write_stdout(report.text(exported))
+  io.write_stdout(report.text(exported, held_out))
+}
+
+fn measure_held_out(path: Path, original: Model, saved: Model) -> Holdout {
+  proved require original.is_well_formed() and saved.is_well_formed()
+
+  holdout.measure(original, saved, read_samples(path, original)) catch drifting.Overflow(e) {
+    number = "the prediction for sample {e.sample + 1}, or its change,"
+    fail Refusal { path, reason: "{number} is too large for a 64-bit float" }
+  }
 }
 
 fn show(path: Path) {

@@ -1,12 +1,14 @@
 // What an export tells its user. It counts trees and nodes from 1.
 
+import ./drifting { Drift }
 import ./exporting { Export }
+import ./holdout { Holdout }
 import ./models { Node, Tree }
 import ./rounding { Gap }
 import ./text_format
 
 // Lists each node that the file holds at full precision, and then sums up.
-pub fn text(exported: Export) -> Text {
+pub fn text(exported: Export, held_out: Holdout? = none) -> Text {
   claim every index, tree in exported.model.trees { names_full_nodes(result, index, tree.nodes) }
 
   var out = ""
@@ -25,7 +27,7 @@ pub fn text(exported: Export) -> Text {
     }
   }
 
-  out + summary(exported)
+  out + summary(exported, held_out)
 }
 
 spec fn names_full_nodes(report: [u8], index: Int, nodes: [Node]) -> Bool {
@@ -34,10 +36,22 @@ spec fn names_full_nodes(report: [u8], index: Int, nodes: [Node]) -> Bool {
   }
 }
 
-fn summary(exported: Export) -> Text {
+fn summary(exported: Export, held_out: Holdout?) -> Text {
   splits = Tally(exported.model.trees, of_leaves: false)
   leaves = Tally(exported.model.trees, of_leaves: true)
-  "splits: {splits}\nleaves: {leaves}\n{exported.drift}\nfile: {exported.file.size} bytes\n"
+  var out = "splits: {splits}\nleaves: {leaves}\n"
+  out.add(sample_lines("", exported.drift, changed_sides: 0))
+  out.add("file: {exported.file.size} bytes\n")
+  if held_out is some(rows) {
+    out.add(sample_lines("held-out ", rows.drift, rows.changed_sides))
+  }
+
+  out
+}
+
+fn sample_lines(prefix: Str, drift: Drift, changed_sides: Size) -> Text {
+  count = if changed_sides == 0 { "none" } else { "{changed_sides}" }
+  "{prefix}samples: {drift.samples}, {count} changed sides\n{prefix}prediction change: {drift}\n"
 }
 
 type Tally { half: Int, full: Int }

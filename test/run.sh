@@ -20,6 +20,21 @@ grep -qx '  split a <= 2050  # half 0x6801' stdout
 cat csv | expect_exit 0 export model /dev/stdin piped
 cmp out piped
 
+# The option may come first, and its file may be a pipe.
+printf 'a\n2049\n' > held
+cat held | expect_exit 0 export --holdout /dev/stdin model csv measured
+grep -qx 'held-out samples: 1, 1 changed sides' stdout
+cmp out measured
+
+ln -s held held_link
+expect_exit 2 export model csv held_link --holdout held
+grep -q 'OUT is one of the inputs' stderr
+
+mkdir folder
+expect_exit 2 export model csv unsaved --holdout folder
+grep -q folder stderr
+[ ! -e unsaved ]
+
 ln -s csv link
 expect_exit 2 export model csv link
 grep -q 'OUT is one of the inputs' stderr
