@@ -18,13 +18,17 @@ Overflow is Shown {
   }
 }
 
+// Huge changes can overflow their sum, though their mean fits. So they're also added up in this
+// unit, which is 2^64.
+const large_unit = 18_446_744_073_709_551_616.0
+
 pub fn measure(before: [F64], after: [F64]) -> Drift fails Overflow {
   require before.size == after.size, before.size > 0
   spec moves = changes(before, after)
   claim succeeds == every change in moves { change.is_finite() }
   claim if succeeds { result.describes(moves) }
 
-  var largest = 0.0, worst_sample = 0, total = 0.0
+  var largest = 0.0, worst_sample = 0, total = 0.0, large_units = 0.0
   for sample, prediction in before {
     invariant every i in 0..sample { moves[i].is_finite() and moves[i] <= largest }
     invariant 0 <= worst_sample < before.size and every i in 0..worst_sample { moves[i] < largest }
@@ -35,14 +39,18 @@ pub fn measure(before: [F64], after: [F64]) -> Drift fails Overflow {
     }
 
     invariant identical(total, added_up(moves[..sample]))
+    invariant identical(large_units, added_up_in(large_unit, moves[..sample]))
 
     change = (after[sample] - prediction).abs()
     if not change.is_finite() { fail Overflow { sample } }
     if change > largest { (largest, worst_sample) = (change, sample) }
     total += change
+    large_units += change / large_unit
   }
 
-  Drift { samples: before.size, largest, worst_sample, mean: total / F64(before.size) }
+  count = F64(before.size)
+  mean = if total.is_finite() { total / count } else { large_units / count * large_unit }
+  Drift { samples: before.size, largest, worst_sample, mean }
 }
 
 pub spec fn changes(before: [F64], after: [F64]) -> [F64] {
@@ -57,11 +65,20 @@ pub spec fn Drift.describes(self, moves: [F64]) -> Bool {
     and @largest == moves[@worst_sample]
     and (every change in moves { change <= @largest })
     and (every change in moves[..@worst_sample] { change < @largest })
-    and identical(@mean, added_up(moves) / F64(@samples))
+    and if added_up(moves).is_finite() {
+      identical(@mean, added_up(moves) / F64(@samples))
+    } else {
+      identical(@mean, added_up_in(large_unit, moves) / F64(@samples) * large_unit)
+    }
 }
 
 // The sum in 64-bit floats, from first to last.
 spec fn added_up(moves: [F64]) -> F64 {
   last = moves.last() else return 0.0
   added_up(moves[..moves.size - 1]) + last
+}
+
+spec fn added_up_in(unit: F64, moves: [F64]) -> F64 {
+  last = moves.last() else return 0.0
+  added_up_in(unit, moves[..moves.size - 1]) + last / unit
 }

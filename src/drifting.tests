@@ -8,3 +8,10 @@ test "the first prediction that isn't finite is refused, on either side" {
   expect measure(finite, overflowed) fails Overflow { sample: 1 }
   expect measure(overflowed, each(finite, overflowed)) fails Overflow { sample: 1 }
 }
+
+test "changes whose sum overflows still have their mean" {
+  expect measure([0.0; 4], [1e308, -1e308, 0.0, 0.0]).mean == 5e307
+  count = each(2, 3, 5, 1000)
+  mean = measure(List.filled(count, 0.0), List.filled(count, F64.max_value())).mean
+  expect 1.0 - 1e-15 < mean / F64.max_value() <= 1.0
+}
