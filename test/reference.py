@@ -1,8 +1,10 @@
 #!/usr/bin/env python3
 """Checks the built program against Python's own floats, and runs it on large inputs."""
 import bisect
+import functools
 import io
 import math
+import operator
 import os
 import random
 import re
@@ -30,6 +32,12 @@ def goes_left(split, row):
     return split.side == "left" if math.isnan(value) else value <= split.number
 
 
+def write_csv(path, names, rows, copies=1):
+    with open(path, "w") as out:
+        out.write(",".join(names) + "\n")
+        out.write("".join(",".join(map(str, row)) + "\n" for row in rows) * copies)
+
+
 def export(names, trees, rows, copies=1):
     with open("model", "w") as out:
         out.writelines(f"feature {name}\n" for name in names)
@@ -38,9 +46,7 @@ def export(names, trees, rows, copies=1):
             for feature, number, side in tree:
                 ending = f" missing {side}" if side else ""
                 out.write(f"leaf {number}\n" if feature is None else f"split {names[feature]} <= {number}{ending}\n")
-    with open("csv", "w") as out:
-        out.write(",".join(names) + "\n")
-        out.write("".join(",".join(map(str, row)) + "\n" for row in rows) * copies)
+    write_csv("csv", names, rows, copies)
     return run("export", "model", "csv", "out")
 
 
@@ -89,6 +95,52 @@ def with_side(node):
     return node._replace(side=rng.choice(["left", "right"] + [None] * (node.feature >= 3)))
 
 
+# For each row, the leaf that it reaches in each tree.
+def leaves_reached(trees, rows):
+    leaves = [[] for _ in rows]
+    for tree in trees:
+        waiting = [range(len(rows))]
+        for at, node in enumerate(tree):
+            reaching = waiting.pop()
+            if node.feature is None:
+                for i in reaching:
+                    leaves[i].append(at)
+            else:
+                waiting.append([i for i in reaching if not goes_left(node, rows[i])])
+                waiting.append([i for i in reaching if goes_left(node, rows[i])])
+    return leaves
+
+
+# Newer versions of Python round `sum` differently.
+def added_up(numbers):
+    return functools.reduce(operator.add, numbers, 0.0)
+
+
+# Repeats the last export, whose report is given, with held-out rows whose columns are reversed. Returns how
+# many changed sides.
+def check_held_out(names, trees, report, rows, copies=1):
+    write_csv("held", names[::-1], [row[::-1] for row in rows], copies)
+    longer = run("export", "model", "csv", "measured", "--holdout", "held")
+    assert longer.startswith(report) and open("measured", "rb").read() == open("out", "rb").read()
+
+    def predict(model, leaves):
+        return added_up(tree[at].number for tree, at in zip(model, leaves))
+
+    saved = read_back()[1]
+    pairs = list(zip(leaves_reached(trees, rows), leaves_reached(saved, rows)))
+    changed = sum(old != new for old, new in pairs) * copies
+    changes = [abs(predict(saved, new) - predict(trees, old)) for old, new in pairs] * copies
+    counts, drift = longer[len(report) :].splitlines()
+    assert counts == f"held-out samples: {len(changes)}, {changed or 'none'} changed sides"
+    if any(changes):
+        figures = re.fullmatch(r"held-out prediction change: largest (\S+) \(sample (\d+)\), mean (\S+)", drift)
+        expected = [max(changes), changes.index(max(changes)) + 1, added_up(changes) / len(changes)]
+        assert list(map(float, figures.groups())) == expected
+    else:
+        assert drift == "held-out prediction change: none"
+    return changed
+
+
 def check_against_plain_version(has_missing):
     draws = [
         lambda: rng.gauss(0, 1),
@@ -133,7 +185,9 @@ def check_against_plain_version(has_missing):
             high = min((rows[i][feature] for i in right if not math.isnan(rows[i][feature])), default=math.inf)
             fitting = HALVES[bisect.bisect_left(HALVES, low) : bisect.bisect_left(HALVES, high)]
             if fitting:
-                assert new in fitting and abs(new - old) == min(abs(x - old) for x in fitting)
+                above = bisect.bisect(fitting, old)
+                neighbors = fitting[max(above - 1, 0) : above + 1]
+                assert new in neighbors and abs(new - old) == min(abs(x - old) for x in neighbors)
             else:
                 assert new == old
                 kept.append((str(index + 1), str(at + 1)))
@@ -146,13 +200,23 @@ def check_against_plain_version(has_missing):
     # Newer versions of Python round a sum differently.
     assert math.isclose(float(mean), sum(changes) / len(changes), rel_tol=1e-11)
 
+    held = [[draw() for draw in draws] for _ in range(4000)]
+    if has_missing:
+        for row in held:
+            row[:3] = [math.nan if rng.random() < 0.3 else value for value in row[:3]]
+
+    assert check_held_out(names, trees, report, held) > 0
+    assert check_held_out(names, trees, report, rows[-1000:]) == 0
+
 
 def check_many_samples():
     names = [f"f{i}" for i in range(20)]
     rows = [[round(rng.gauss(0, 1), 4) for _ in names] for _ in range(5000)]
     trees = [random_tree(6, lambda _: rng.gauss(0, 1), len(names)) for _ in range(100)]
-    export(names, trees, rows)
+    report = export(names, trees, rows)
     once = read_back()
+    held = [[round(rng.gauss(0, 1), 4) for _ in names] for _ in range(500)]
+    assert check_held_out(names, trees, report, held, copies=2000) > 0
     assert "samples: 1000000," in export(names, trees, rows, copies=200)
     assert read_back() == once
 
@@ -160,14 +224,18 @@ def check_many_samples():
 def check_deep_tree():
     depth = 200_000
     chain = [Node(0, 1000.0)] * depth + [Node(None, 0.5)] * (depth + 1)
-    assert f"splits: {depth} half" in export(["a"], [chain], [[1], [2000]])
+    report = export(["a"], [chain], [[1], [2000]])
+    assert f"splits: {depth} half" in report
+    assert check_held_out(["a"], [chain], report, [[1000], [1001]]) == 0
     assert read_back() == (["a"], [chain])
     assert run("show", "out").count("split a <= 1000 ") == depth
 
 
 def check_many_features():
     names = [f"f{i}" for i in range(100_000)]
-    export(names, [[Node(99_999, 2048.5), Node(None, 1), Node(None, 2)]], [[0] * 99_999 + [2048.25]], copies=20)
+    trees = [[Node(99_999, 2048.5), Node(None, 1), Node(None, 2)]]
+    report = export(names, trees, [[0] * 99_999 + [2048.25]], copies=20)
+    assert check_held_out(names, trees, report, [[0] * 99_999 + [2049]]) == 1
     assert read_back() == (names, [[Node(99_999, 2050), Node(None, 1), Node(None, 2)]])
 
 
