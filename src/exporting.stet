@@ -25,6 +25,8 @@ pub fn export(original: Model, samples: Samples) -> Export fails Overflow {
       and is_rounded_model(result.model, original, result.gaps)
   }
 
+  claim if succeeds { result.model.is_well_formed() }
+
   // Every sample takes the same path through every tree.
   claim if succeeds { keeps_paths(result.model, original, samples.rows()) }
 
@@ -84,7 +86,7 @@ spec fn keeps_paths(saved: Model, original: Model, samples: [[F64]]) -> Bool {
   }
 }
 
-spec fn changes(saved: Model, original: Model, samples: [[F64]]) -> [F64] {
+pub spec fn changes(saved: Model, original: Model, samples: [[F64]]) -> [F64] {
   samples.map(
     sample => (
       paths.prediction(saved.base.value(), saved.trees, sample)

@@ -2,8 +2,10 @@
 
 import parallel
 import ./drifting { Drift, Overflow }
+import ./exporting
 import ./keys { key_of }
-import ./models { Model }
+import ./models { Model, Tree }
+import ./paths
 import ./routes { Route }
 import ./training { Block, Samples }
 
@@ -11,29 +13,89 @@ import ./training { Block, Samples }
 pub data Holdout { changed_sides: Size, drift: Drift }
 
 pub fn measure(original: Model, saved: Model, samples: Samples) -> Holdout fails Overflow {
+  spec rows = samples.rows()
+  spec moves = exporting.changes(saved, original, rows)
   require saved.trees.size == original.trees.size
   require samples.width == original.features.size, samples.width == saved.features.size
   proved require original.is_well_formed() and saved.is_well_formed() and samples.is_well_formed()
+  claim if succeeds {
+    result.changed_sides == rows.count(row => changes_sides(original.trees, saved.trees, row))
+  }
+
+  claim if succeeds { result.drift.describes(moves) }
+
+  // Rows that change sides aren't a failure.
+  claim succeeds == every change in moves { change.is_finite() }
 
   comparison = Comparison(original, saved)
-  outcomes = parallel
-    .map(samples.blocks, block => comparison.outcomes(block, samples.width))
-    .flat_map(of_block => of_block)
+  by_block = parallel.map(samples.blocks, block => comparison.outcomes(block, samples.width))
+  var outcomes = List<Outcome>()
+  for index, of_block in by_block {
+    invariant are_outcomes(
+      outcomes,
+      original,
+      saved,
+      training.rows_of(samples.blocks[..index], samples.width),
+    )
+
+    outcomes.extend(of_block)
+  }
+
+  before = outcomes.map(outcome => outcome.before)
+  after = outcomes.map(outcome => outcome.after)
+  prove identical(drifting.changes(before, after), moves)
   Holdout {
     changed_sides: outcomes.count(outcome => outcome.has_changed_sides),
-    drift: drifting.measure(
-      outcomes.map(outcome => outcome.before),
-      outcomes.map(outcome => outcome.after),
-    ),
+    drift: drifting.measure(before, after),
+  }
+}
+
+// Whether the row reaches a different leaf in any tree, whatever the leaves' values are.
+spec fn changes_sides(original: [Tree], saved: [Tree], row: [F64]) -> Bool {
+  any index in 0..min(original.size, saved.size) {
+    paths.leaf(original[index].nodes, row) != paths.leaf(saved[index].nodes, row)
   }
 }
 
 // One sample's prediction in each model, and whether it reached a different leaf in any tree.
 type Outcome { before: F64, after: F64, has_changed_sides: Bool }
 
-type Comparison { start: Outcome, routes: List<(Route, Route)> }
+spec fn are_outcomes(outcomes: [Outcome], original: Model, saved: Model, rows: [[F64]]) -> Bool {
+  outcomes.size == rows.size and every i, row in rows {
+    outcomes[i].follows(row, original, saved, original.trees.size)
+  }
+}
+
+// Whether it's the row's outcome in the first `count` trees.
+spec fn Outcome.follows(self, row: [F64], original: Model, saved: Model, count: Int) -> Bool {
+  0 <= count <= min(original.trees.size, saved.trees.size)
+    and identical(@before, paths.prediction(original.base.value(), original.trees[..count], row))
+    and identical(@after, paths.prediction(saved.base.value(), saved.trees[..count], row))
+    and @has_changed_sides == changes_sides(original.trees[..count], saved.trees[..count], row)
+}
+
+type Comparison {
+  start: Outcome,
+  routes: List<(Route, Route)>,
+  original: ProofOnly<Model>,
+  saved: ProofOnly<Model>,
+}
+  claim @original.is_well_formed() and @saved.is_well_formed()
+  claim @routes.size == @original.trees.size and @routes.size == @saved.trees.size
+  claim every index, pair in @routes {
+    pair.0.nodes == @original.trees[index].nodes and pair.1.nodes == @saved.trees[index].nodes
+  }
+  claim identical(@start, Outcome {
+    before: @original.base.value(),
+    after: @saved.base.value(),
+    has_changed_sides: false,
+  })
 
 fn Comparison.new(original: Model, saved: Model) -> Comparison {
+  proved require original.is_well_formed() and saved.is_well_formed()
+  proved require saved.trees.size == original.trees.size
+  claim result.original == original and result.saved == saved
+
   Comparison {
     start: Outcome {
       before: original.base.value(),
@@ -44,16 +106,35 @@ fn Comparison.new(original: Model, saved: Model) -> Comparison {
       original.trees.size,
       index => (Route(original.trees[index]), Route(saved.trees[index])),
     ),
+    original: proof_only(original),
+    saved: proof_only(saved),
   }
 }
 
 fn Comparison.outcomes(self, block: Block, width: Size) -> List<Outcome> {
+  spec rows = block.rows(width)
+  proved require block.is_well_formed(width)
+  proved require width == @original.features.size and width == @saved.features.size
+  claim are_outcomes(result, @original, @saved, rows)
+
   keys = block.values.map(key_of)
+  prove every i, row in rows {
+    row.size == width and routes.are_keys_of(row, keys, i * width)
+  }
+
   var outcomes = List.filled(block.count, @start)
-  for (original, saved) in @routes {
-    for i, edit outcome in outcomes {
-      before = original.leaf(keys, i * width)
-      after = saved.leaf(keys, i * width)
+  for tree, (original, saved) in @routes {
+    invariant outcomes.size == rows.size
+    invariant every i, row in rows { outcomes[i].follows(row, @original, @saved, tree) }
+
+    for sample, edit outcome in outcomes {
+      invariant every i in 0..sample { outcomes[i].follows(rows[i], @original, @saved, tree + 1) }
+      invariant every i in sample..rows.size {
+        outcomes[i].follows(rows[i], @original, @saved, tree)
+      }
+
+      before = original.leaf(keys, sample * width, proof_only(rows[sample]))
+      after = saved.leaf(keys, sample * width, proof_only(rows[sample]))
       outcome.before += original.numbers[before]
       outcome.after += saved.numbers[after]
       if before != after { outcome.has_changed_sides = true }

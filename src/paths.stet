@@ -44,8 +44,13 @@ pub spec fn prediction(base: F64, trees: [Tree], sample: [F64]) -> F64 {
 }
 
 pub spec fn leaf_value(nodes: [Node], sample: [F64]) -> F64 {
+  number_at(nodes, leaf(nodes, sample))
+}
+
+// The index of the leaf that the sample reaches.
+pub spec fn leaf(nodes: [Node], sample: [F64]) -> Int {
   visited = path(nodes, sample)
-  number_at(nodes, visited[visited.size - 1])
+  visited[visited.size - 1]
 }
 
 // The indexes of the nodes that the sample visits, from the root to a leaf.

@@ -201,9 +201,22 @@ pub fn Route.walk(
 }
 
 // The leaf that a sample reaches, whose keys begin at `start`. Unlike `walk`, it narrows no gap.
-pub fn Route.leaf(self, keys: [u64], start: Size) -> u32 {
+pub fn Route.leaf(self, keys: [u64], start: Size, sample: ProofOnly<List<F64>>) -> u32 {
+  proved require are_keys_of(sample, keys, start)
+    and every node in @nodes { node.is_valid(sample.size) }
+  claim result == paths.leaf(@nodes, sample)
+  claim identical(@numbers[result], paths.leaf_value(@nodes, sample))
+
   var place = u32(0)
-  for _ in 0..@depth {
+  for level in 0..@depth {
+    invariant place < @nodes.size and paths.path(@nodes, sample).has(place)
+    invariant height(@nodes, place) <= @depth - level
+
+    proof path_goes_on(@nodes, sample, 0, place)
+    proof if paths.is_split(@nodes, place) and not paths.value_at(@nodes, sample, place).is_nan() {
+      keep_order(paths.value_at(@nodes, sample, place), paths.number_at(@nodes, place))
+    }
+
     step = @steps[place]
     key = keys[start + step.feature]
     next = step.next[Int(key > step.threshold) + Int(key == missing_key)]
@@ -211,6 +224,7 @@ pub fn Route.leaf(self, keys: [u64], start: Size) -> u32 {
     place = next
   }
 
+  proof path_goes_on(@nodes, sample, 0, place)
   place
 }
 
