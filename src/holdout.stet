@@ -14,18 +14,13 @@ pub data Holdout { changed_sides: Size, drift: Drift }
 
 pub fn measure(original: Model, saved: Model, samples: Samples) -> Holdout fails Overflow {
   spec rows = samples.rows()
-  spec moves = exporting.changes(saved, original, rows)
   require saved.trees.size == original.trees.size
   require samples.width == original.features.size, samples.width == saved.features.size
   proved require original.is_well_formed() and saved.is_well_formed() and samples.is_well_formed()
-  claim if succeeds {
-    result.changed_sides == rows.count(row => changes_sides(original.trees, saved.trees, row))
-  }
-
-  claim if succeeds { result.drift.describes(moves) }
+  claim if succeeds { result.describes(original, saved, rows) }
 
   // Rows that change sides aren't a failure.
-  claim succeeds == every change in moves { change.is_finite() }
+  claim succeeds == every change in exporting.changes(saved, original, rows) { change.is_finite() }
 
   comparison = Comparison(original, saved)
   by_block = parallel.map(samples.blocks, block => comparison.outcomes(block, samples.width))
@@ -43,11 +38,16 @@ pub fn measure(original: Model, saved: Model, samples: Samples) -> Holdout fails
 
   before = outcomes.map(outcome => outcome.before)
   after = outcomes.map(outcome => outcome.after)
-  prove identical(drifting.changes(before, after), moves)
+  prove identical(drifting.changes(before, after), exporting.changes(saved, original, rows))
   Holdout {
     changed_sides: outcomes.count(outcome => outcome.has_changed_sides),
     drift: drifting.measure(before, after),
   }
+}
+
+pub spec fn Holdout.describes(self, original: Model, saved: Model, rows: [[F64]]) -> Bool {
+  @changed_sides == rows.count(row => changes_sides(original.trees, saved.trees, row))
+    and @drift.describes(exporting.changes(saved, original, rows))
 }
 
 // Whether the row reaches a different leaf in any tree, whatever the leaves' values are.

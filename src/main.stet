@@ -92,7 +92,8 @@ fn export(model_path: Path, csv_path: Path, out: Path, holdout_path: Path?) {
       or io.is_same_file(path, nowhere()) returned true
   }
 
-  // What's saved is the export of the model and the samples that were read.
+  // What's saved is the export of the model and the training samples that were read. So held-out
+  // rows have no part in it.
   claim before io.save(_, bytes, is_durable) {
     is_durable and any exporting.export(model, samples) returned exported {
       bytes == exported.file
@@ -105,6 +106,9 @@ fn export(model_path: Path, csv_path: Path, out: Path, holdout_path: Path?) {
     }
   }
 
+  // Nothing is saved if the held-out file is refused, or can't be read.
+  claim before io.save(_, _, _) { holdout_path is none or measure_held_out returned _ }
+
   // A success has saved the file, and printed that export's report.
   claim exporting.export.calls.size <= 1
   claim if succeeds {
@@ -112,6 +116,20 @@ fn export(model_path: Path, csv_path: Path, out: Path, holdout_path: Path?) {
       io.printed() == text
         and any exporting.export(_, _) returned exported { identical(exported, reported) }
     }
+  }
+
+  // The report has held-out figures only if they're asked for. They compare the model that was
+  // exported with the one that its file holds.
+  claim before report.text(reported, held_out) {
+    (held_out is none) == (holdout_path is none)
+      and if held_out is some(figures) {
+        any measure_held_out(path, original, saved) returned measured {
+          identical(measured, figures)
+            and holdout_path == path
+            and exporting.export(original, _) called
+            and binary_format.decode(reported.file) == saved
+        }
+      }
   }
 
   if io.is_same_file(out, model_path) or io.is_same_file(out, csv_path) { fail Clash.input }
@@ -132,6 +150,13 @@ fn export(model_path: Path, csv_path: Path, out: Path, holdout_path: Path?) {
 
 fn measure_held_out(path: Path, original: Model, saved: Model) -> Holdout {
   proved require original.is_well_formed() and saved.is_well_formed()
+
+  // The figures are those of all the file's rows.
+  claim if succeeds {
+    any read_samples(source, for_model) returned samples {
+      source == path and for_model == original and result.describes(original, saved, samples.rows())
+    }
+  }
 
   holdout.measure(original, saved, read_samples(path, original)) catch drifting.Overflow(e) {
     number = "the prediction for sample {e.sample + 1}, or its change,"
