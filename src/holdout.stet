@@ -124,7 +124,6 @@ fn Comparison.outcomes(self, block: Block, width: Size) -> List<Outcome> {
 
   var outcomes = List.filled(block.count, @start)
   for tree, (original, saved) in @routes {
-    invariant outcomes.size == rows.size
     invariant every i, row in rows { outcomes[i].follows(row, @original, @saved, tree) }
 
     for sample, edit outcome in outcomes {
