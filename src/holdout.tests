@@ -1,4 +1,3 @@
-import arrays
 import random
 import ./generated { Crowded, Sketch }
 import ./exporting
@@ -77,15 +76,17 @@ test "matches the plain version" (
   _ = expect_plain_answers(original, generated.rows([trained_on]), rows, block_size)
 }
 
+fn near_2048(edit rng: random.Rng) -> F64 { 2048.0 + 20.0 * rng.float() }
+
 // Few generated rows change sides. Here the half floats are 2 apart, so many do.
 test "matches the plain version on many rows that change sides" {
   var rng = random.new(each(1, 2, 3))
   sketches = List.filled_by(60, _ => Sketch {
     feature: generated.Feature.of(rng.below(6)),
-    number: 2048.0 + 20.0 * rng.float(),
+    number: near_2048(edit rng),
   })
 
-  rows = List.filled_by(700, _ => arrays.map([0; 3], _ => 2048.0 + 20.0 * rng.float()))
+  rows = List.filled_by(700, _ => [near_2048(edit rng), near_2048(edit rng), near_2048(edit rng)])
   original = generated.model(sketches, x => :full(Full(x)))
   expect 50 < expect_plain_answers(original, rows[..3], rows, 19) < 650
 }
