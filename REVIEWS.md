@@ -42,3 +42,50 @@ but the last exit with 0 and no warning.
 6. **A failed write to /dev/fd/3 loses the old file there.** Under a limit on file size, a plain OUT
    kept its old model, but this one was left with 8,192 bytes of the new. The exit code was 2, and
    `show` refused the file.
+
+## 2027-01-07, a second review, of commit 1d9521d
+
+**No bug found.** I looked where the review above didn't.
+
+### What I tried
+- 166,000 numbers that are hard to read or print, such as halfway cases of over 1,000 digits, and
+  254,000 leaves: the half floats, their midpoints and the numbers beside those. All matched Python.
+- 6,000 CSVs with quotes, line ends, byte-order marks and faults just where a 256 KB block ends. Each
+  had the right counts, or was refused with a line of the bad row.
+- 3,000 sets of feature names that look like syntax, through `import`, `export` and `show`.
+- 12,000 spellings of OUT, through `..`, hard links, and chains and loops of symbolic links. None
+  harmed an input or wrote another file.
+- 684 runs with a system call failing or the program killed there, and signals during a long export.
+  OUT was always the old file or the whole new one, and exit code 0 always came with the whole report.
+- FILE replaced while it's read, named pipes with late writers, and standard output as a terminal, a
+  socket, a deleted file, a non-blocking pipe, or closed.
+- Other shapes of large input: a million tiny trees, lopsided trees, mostly missing cells, and a report
+  that names 1.3 million nodes.
+
+### For the owner to decide
+These add to the six above. Each follows the rules as they're written, and exits with 0 and no warning.
+
+7. **A slip on the command line can replace a CSV with the compact file.** If data/ has held.csv and
+   train.csv, then `export model.txt data/*.csv`, with OUT forgotten, destroys train.csv. And
+   `export model.txt train.csv held.csv` destroys held.csv. Should an existing OUT be refused unless
+   it's empty or a compact file?
+8. **A threshold just below 0 becomes -0, which sends a new row's 0 the other way.** With
+   `split a <= -1e-35`, the leaves 1 and 100, and the samples -1 and 1, the prediction for 0 goes from
+   100 to 1. It's the nearest half float that fits, but 0 is a common value, and trainers write such a
+   threshold to keep it on the right. example/saved.txt has one. It happens at each such split that no
+   training 0 reaches, and only `--holdout` shows it. Should the threshold stay below 0 where it can?
+9. **`import` can lose a tree.** If the line `Tree=0` of example/saved.txt is deleted, or has a space
+   before it, two trees are printed and not three. So it is if all of `Tree=1` is cut out. Should a
+   tree's keys before the first tree be refused, or a gap in the trees' numbers?
+10. **`import` accepts models that don't predict the sum of their leaves.** With `num_class=3` and no
+    `num_tree_per_iteration`, all the classes' trees are added together. With `objective=poisson` or
+    `objective=binary sigmoid:1`, the output is the same as for a regression, so an export's changes
+    are in the raw score, and not in the count or the probability. Should it refuse the first, and
+    warn of the others?
+
+### Noticed, and harmless
+- README.md's costs don't hold for every shape of model. Trees of one split took 1.4 KB a node, where
+  it says up to 1 KB. In lopsided trees 255 deep, a held-out row took about 3 times as long as a
+  training sample, where it says 1.3.
+- The mean can exceed the largest change, by rounding. With the one leaf 0.1 and a million samples, the
+  report says `largest 0.00002441406250000555 (sample 1), mean 0.000024414062500325428`.
