@@ -412,6 +412,39 @@ test "an input is never overwritten" with scenarios {
   })
 }
 
+fn occupied(out: Str) -> CommandResult {
+  failure(2, "{out}: OUT exists and isn't a compact model, so it's left as it is")
+}
+
+test "a CSV that's taken for OUT is kept, but an empty file or a damaged export is replaced"
+    with scenarios {
+  train = "HTR2A,x\n1,2000\n0,2049.75\n1,2100\n"
+  with_tool(() => {
+    write_file("model.txt", "feature x\ntree\nsplit x <= 2049.5\nleaf 1\nleaf 3\n")
+    write_file("data/held.csv", "HTR2A,x\n1,2000\n")
+    write_file("data/train.csv", train)
+    write_file("empty.htr", "")
+    write_file("damaged.htr", "HTR\u{2}cut short")
+    expect run_command("export model.txt data/held.csv data/train.csv")
+      == occupied("data/train.csv")
+    expect read_file_bytes("data/train.csv") == train.bytes
+
+    for (csv, out, samples) in [("train", "empty", 3), ("held", "damaged", 1)] {
+      report = """
+        splits: 1 half, 0 full precision
+        leaves: 2 half, 0 full precision
+        samples: {samples}, none changed sides
+        prediction change: none
+        file: 30 bytes
+
+        """
+      expect run_command("export model.txt data/{csv}.csv {out}.htr")
+        == CommandResult { stdout: report }
+      expect run_command("show {out}.htr").exit_code == 0
+    }
+  })
+}
+
 test "whatever fails, the output is the old file or the new one" with scenarios {
   with_tool(() => {
     write_file("out", "old")
