@@ -86,6 +86,19 @@ fn export(model_path: Path, csv_path: Path, out: Path, holdout_path: Path?) {
       and if holdout_path is some(input) { io.is_same_file(out, input) returned false }
   }
 
+  // Nothing is overwritten but an empty file or a compact model.
+  claim before io.save(path, _, _) {
+    last io.stat(path) returned none
+      or io.is_same_file(path, nowhere()) returned true
+      or every contents: List<u8> {
+        if io.holds(path.display(), contents) {
+          contents.is_empty()
+            or contents.starts_with("HTR\u{1}")
+            or contents.starts_with("HTR\u{2}")
+        }
+      }
+  }
+
   // The model and the report never go to one place, unless both are thrown away.
   claim before io.save(path, _, _) {
     io.is_same_file(path, standard_output()) returned false

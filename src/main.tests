@@ -1,6 +1,7 @@
 // These tests run the real main on a simulated machine.
+import file_details
 import server/scenarios { CommandResult, check_all_or_nothing, check_concurrent, run_command }
-import server/scenarios { read_file_bytes, write_file }
+import server/scenarios { main_host, read_file_bytes, write_file }
 
 const model_text: [u8] = embed "../example/model.txt"
 const csv_text: [u8] = embed "../example/train.csv"
@@ -442,6 +443,44 @@ test "a CSV that's taken for OUT is kept, but an empty file or a damaged export 
         == CommandResult { stdout: report }
       expect run_command("show {out}.htr").exit_code == 0
     }
+  })
+}
+
+type Near = u8 where it <= 3
+
+// OUT holds a signature or a near miss, which may be cut short or have any bytes after it.
+test "only an empty file or a compact model is replaced" (
+  is_misspelled: Bool,
+  version: Near,
+  rest: List<u8>,
+  cut_at: Near?,
+) with scenarios {
+  whole = concat([if is_misspelled { "hTR" } else { "HTR" }, [version], rest])
+  contents = whole[..cut_at.map(size => Int(size)) else whole.size]
+  with_tool(() => {
+    write_file("out", contents)
+    result = run_command("export model csv out")
+    if cut_at == 0 or (cut_at is none and not is_misspelled and version is 1 | 2) {
+      expect result.exit_code == 0 and run_command("show out").exit_code == 0
+    } else {
+      expect result == occupied("out") and read_file_bytes("out") == contents
+    }
+  })
+}
+
+test "OUT is refused before the inputs are read" with scenarios {
+  with_tool(() => {
+    write_file("out", "notes")
+    expect run_command("export absent absent out --holdout absent") == occupied("out")
+  })
+}
+
+test "an OUT that can't be read is refused" with scenarios {
+  with_tool(() => {
+    write_file("out", "HTR\u{1}old")
+    main_host().run_function(() => file_details.chmod("out", 0o200))
+    expect run_command("export model csv out") == failure(2, "\"out\": access is denied")
+    expect read_file_bytes("out") == "HTR\u{1}old".bytes
   })
 }
 

@@ -6,7 +6,7 @@ expect_exit() {
   expected=$1
   shift
   code=0
-  "$PROGRAM" "$@" > stdout 2> stderr || code=$?
+  timeout 60 "$PROGRAM" "$@" > stdout 2> stderr || code=$?
   [ "$code" = "$expected" ] || { echo "$*: exit code $code, not $expected: $(cat stderr)"; exit 1; }
 }
 
@@ -51,6 +51,43 @@ done
 grep -q 'OUT is standard output' stderr
 [ ! -s through_pipe ]
 "$PROGRAM" export model csv /dev/null > /dev/null
+
+# Other data is never overwritten, whatever name leads to it.
+cp csv data
+ln -s data data_link
+for name in data data_link /dev/fd/3; do
+  expect_exit 2 export model csv "$name" 3>> data
+  grep -q "$name: OUT exists" stderr
+  [ ! -s stdout ]
+  cmp csv data
+done
+
+# Nor is a file that arrives during the export. The pipe opens once the inputs are being read.
+mkfifo slow_csv
+timeout 60 sh -c '{ cp csv late; cat csv; } > slow_csv' &
+expect_exit 2 export model slow_csv late
+wait
+grep -q 'late: OUT exists' stderr
+cmp csv late
+
+# Those names still work for a file that's new, empty or an earlier export.
+ln -s target target_link
+expect_exit 0 export model csv target_link
+expect_exit 0 export model csv target_link
+[ -L target_link ]
+cmp out target
+expect_exit 0 export model csv /dev/fd/3 3> direct
+cmp out direct
+ln -s /dev/null null_link
+expect_exit 0 export model csv null_link
+
+# These are refused without waiting for the inputs or for the pipe's other end.
+mkfifo pipe
+ln -s pipe pipe_link
+for name in pipe pipe_link folder /dev/zero; do
+  expect_exit 2 export model slow_csv "$name"
+  grep -q "$name" stderr
+done
 
 head -c 20 out > short
 expect_exit 1 show short
