@@ -19,6 +19,7 @@ None.
    one, and keeps every bit of its finite numbers.
 9. The compact file has the same bytes with `--holdout` as without it.
 10. The held-out figures are the true ones for the file that was saved.
+11. An export never overwrites a file that holds anything but a compact model.
 
 ## Other rules
 - Only the samples that reach a split count there.
@@ -47,7 +48,9 @@ None.
   value. With more columns, such a line has too few cells.
 - Neither input of an export marks its end, so one that's cut short is accepted if what's left is
   valid.
-- An export replaces an existing output file. The report is printed after the file is saved.
+- The report is printed after the file is saved.
+- OUT is checked again just before the save, so a file that arrives there during an export is kept.
+- No device but /dev/null is accepted as OUT. An empty file that can't be read is refused.
 - OUT is refused if it's one of the inputs, which include the held-out FILE, or is where the report
   goes, as /dev/stdout is. Both the model and the report may go to /dev/null.
 - FILE is refused if a row's prediction overflows 64 bits, before or after the export, or if the

@@ -16,7 +16,7 @@ import ./models { Full, Model, Node, Number, Side, Tree }
 
 // The signature is followed by a byte for the version. Only version 2 holds the splits' sides.
 const signature: [u8] = "HTR"
-const header_size = 4
+pub const header_size = 4
 const checksum_size = 4
 
 type Version = u8 where 1 <= it <= 2
@@ -67,6 +67,13 @@ pub proof fn reads_back(model: Model) {
 fn version_of(model: Model) -> Version {
   names_a_side = model.trees.any(tree => tree.nodes.any(node => node.missing_side() is not none))
   if names_a_side { 2 } else { 1 }
+}
+
+// Whether these bytes begin as a compact file does, of a version that we know.
+pub fn has_header(file: [u8]) -> Bool {
+  file.size >= header_size
+    and file.starts_with(signature)
+    and Version.of(file[signature.size]) is not none
 }
 
 // The file begins with a known header, and ends with the checksum of all that's before that.

@@ -34,6 +34,9 @@ ExportOptions is cli.Cli { holdout as "--holdout FILE" }
 // An input that was read, but can't be used.
 data Refusal { path: Path, reason: Text }
 
+// An OUT that holds something other than a compact model.
+data Occupied { path: Path }
+
 table Clash | message: LogLine {
   input     | "OUT is one of the inputs"
   report    | "OUT is standard output, where the report goes"
@@ -52,6 +55,10 @@ fn main() -> u8 {
     return match failure {
       Refusal(e) => io.report(1, "halftree: {e.path}: {system.unquoted_line(e.reason)}")
       Clash(clash) => cli.report(cli.invalid("halftree", clash.message))
+      Occupied(e) => io.report(
+        2,
+        "halftree: {e.path}: OUT exists and isn't a compact model, so it's left as it is",
+      )
       io.Error(e) => io.report(2, "halftree: {e}")
     }
   }
@@ -151,14 +158,31 @@ fn export(model_path: Path, csv_path: Path, out: Path, holdout_path: Path?) {
     fail Clash.report
   }
 
+  check_is_replaceable(out)
   model = read_model(model_path)
   exported = exporting.export(model, read_samples(csv_path, model)) catch drifting.Overflow(e) {
     fail Refusal { path: model_path, reason: "{e}" }
   }
 
   held_out = holdout_path.map(path => measure_held_out(path, model, exported.model))
+
+  // An export can take long, and OUT may have changed meanwhile.
+  check_is_replaceable(out)
   io.save(out, exported.file)
   io.write_stdout(report.text(exported, held_out))
+}
+
+fn check_is_replaceable(out: Path) {
+  stat = io.stat(out) else return
+  if io.is_same_file(out, nowhere()) { return }
+
+  // Reading a pipe or a terminal would wait.
+  if stat.kind is :folder { fail io.error(out, :is_folder) }
+  if stat.kind is not :file { fail io.error(out, :not_file) }
+
+  var start = [u8(0); binary_format.header_size]
+  size = io.open(out).read_at(0, edit start)
+  if size > 0 and not binary_format.has_header(start[..size]) { fail Occupied { path: out } }
 }
 
 fn measure_held_out(path: Path, original: Model, saved: Model) -> Holdout {

@@ -6,6 +6,7 @@ import server/scenarios { main_host, read_file_bytes, write_file }
 const model_text: [u8] = embed "../example/model.txt"
 const csv_text: [u8] = embed "../example/train.csv"
 const saved_text: [u8] = embed "../example/saved.txt"
+const old_export: [u8] = "HTR\u{1}old"
 
 fn with_tool(scene: fn()) {
   scenarios.run(main, autostart: false, files: [("model", model_text), ("csv", csv_text)], scene)
@@ -287,12 +288,12 @@ test "a held-out row whose prediction or change overflows is refused" with scena
     write_file("model", "feature x\nbase {base}\ntree\nsplit x <= 2049.5\nleaf {left}\nleaf 1e308")
     write_file("csv", "x\n0\n")
     write_file("held", "x\n0\n2050\n")
-    write_file("out", "old")
+    write_file("out", old_export)
     expect run_command("export model csv out --holdout held") == failure(
       1,
       "held: the prediction for sample 2, or its change, is too large for a 64-bit float",
     )
-    expect read_file_bytes("out") == "old".bytes
+    expect read_file_bytes("out") == old_export
   })
 }
 
@@ -387,7 +388,7 @@ test "a saved model that's refused prints only why" with scenarios {
 
 test "a bad input is named, and the old output is left alone" with scenarios {
   with_tool(() => {
-    write_file("out", "old")
+    write_file("out", old_export)
     write_file("holes", "area,latitude\n1,\n")
     write_file("binary", [0xff])
     write_file("huge", "base 1e308\ntree\nleaf 1e308")
@@ -401,7 +402,7 @@ test "a bad input is named, and the old output is left alone" with scenarios {
     expect run_command("show model")
       == failure(1, "model: this isn't a compact model, or is from another version")
     expect run_command("export model x out") == failure(2, "\"x\": no such file or folder")
-    expect read_file_bytes("out") == "old".bytes
+    expect read_file_bytes("out") == old_export
   })
 }
 
@@ -477,16 +478,16 @@ test "OUT is refused before the inputs are read" with scenarios {
 
 test "an OUT that can't be read is refused" with scenarios {
   with_tool(() => {
-    write_file("out", "HTR\u{1}old")
+    write_file("out", old_export)
     main_host().run_function(() => file_details.chmod("out", 0o200))
     expect run_command("export model csv out") == failure(2, "\"out\": access is denied")
-    expect read_file_bytes("out") == "HTR\u{1}old".bytes
+    expect read_file_bytes("out") == old_export
   })
 }
 
 test "whatever fails, the output is the old file or the new one" with scenarios {
   with_tool(() => {
-    write_file("out", "old")
+    write_file("out", old_export)
     check_all_or_nothing("export model csv out")
   })
 }
