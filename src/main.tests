@@ -386,6 +386,34 @@ test "a saved model that's refused prints only why" with scenarios {
   })
 }
 
+fn saved_stump(start: Str, leaves: Str) -> Text {
+  """
+    {start}
+    num_leaves=2
+    split_feature=0
+    threshold=1.5
+    decision_type=2
+    left_child=-1
+    right_child=-2
+    leaf_value={leaves}
+
+
+    """
+}
+
+test "a saved model that has lost a tree is refused, and the line is named" with scenarios {
+  (trees, line) = each(
+    (saved_stump(" Tree=0", "1 2") + saved_stump("Tree=1", "3 4"), "Tree=0"),
+    (saved_stump("", "1 2") + saved_stump("Tree=1", "3 4"), "Tree=0"),
+    (saved_stump("Tree=0", "1 2") + saved_stump("Tree=2", "5 6"), "Tree=1"),
+  )
+  with_tool(() => {
+    write_file("saved.txt", "feature_names=x\n\n{trees}end of trees\n")
+    expect run_command("import saved.txt")
+      == failure(1, "saved.txt: '{line}' has to be the next line that begins with 'Tree='")
+  })
+}
+
 test "a bad input is named, and the old output is left alone" with scenarios {
   with_tool(() => {
     write_file("out", old_export)
