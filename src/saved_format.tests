@@ -117,6 +117,42 @@ test "the features are listed once, before the trees, and follow our rules" {
     == "'feature_names' needs a UTF-8 name with no control character as entry 2"
 }
 
+type TreeNumber = Int where 0 <= it < 4
+type Start = intact | indented | deleted
+
+// A tree whose one leaf is its number, and what became of its `Tree=` line.
+type Piece { number: TreeNumber, start: Start }
+
+fn Piece.lines(self) -> Text {
+  start = match @start {
+    :intact => "Tree={@number}\n"
+    :indented => " Tree={@number}\n"
+    :deleted => ""
+  }
+
+  "{start}num_leaves=1\nleaf_value={@number}\n"
+}
+
+// After a few good trees, the others may be skipped, repeated, out of order or damaged.
+test "a file is read only with every tree, once and in order" (
+  good: TreeNumber,
+  others: List<Piece>,
+) {
+  pieces = List.filled_by(good, number => Piece { number, start: :intact }) + others
+  file = "{header}{pieces.map(Piece.lines).join("")}end of trees"
+
+  // A tree's keys are ignored before the first tree.
+  trees = pieces[(pieces.find_where(piece => piece.start is :intact) else pieces.size)..]
+  in_order = List.filled_by(trees.size, number => number)
+  if trees.size > 0
+      and trees.all(tree => tree.start is :intact)
+      and trees.map(tree => Int(tree.number)) == in_order {
+    expect parse(file).trees.map(tree => tree.leaves[0]) == in_order.map(number => F64(number))
+  } else {
+    expect refusal(file) is not none
+  }
+}
+
 test "a file that's cut short anywhere, or has no trees, is refused" {
   file = file_with(tree_lines).trim_end()
   for size in 0..file.size { expect refusal(file[..size]) == "'end of trees' is absent" }
