@@ -20,6 +20,8 @@ None.
 9. The compact file has the same bytes with `--holdout` as without it.
 10. The held-out figures are the true ones for the file that was saved.
 11. An export never overwrites a file that holds anything but a compact model.
+12. An import that succeeds has every tree of the saved model, once and in order. But whole trees
+    that were cut from its end aren't noticed.
 
 ## Other rules
 - Only the samples that reach a split count there.
@@ -61,7 +63,10 @@ None.
 - A file of version 2 in which no split names a side is read, though it's never written.
 - In SAVED, only spaces separate a list's entries. Extra spaces there or at a line's end are ignored,
   and so is a byte-order mark at the file's start. Only the feature names have to be UTF-8.
-- Only the spelling `inf` is an infinite threshold. The number after `Tree=` is ignored.
+- Only the spelling `inf` is an infinite threshold.
+- The number after `Tree=` is read as any other integer is, so `Tree=01` counts as `Tree=1`.
+- If only the last of several trees has lost its `Tree=` line, the file is refused for a repeated key
+  in the tree above.
 - `is_linear` and `num_tree_per_iteration` may be absent or repeated. They and `average_output` are
   checked wherever they stand before `end of trees`.
 - A tree's keys are ignored before the first tree, but `feature_names` inside a tree is refused.

@@ -20,6 +20,7 @@ pub type Problem =
   | absent
   | repeated
   | inside_tree
+  | not_next
   | unsupported
   | wrong_count(found: Size, expected: Int)
   | bad_entry(at: Size, expected: Text)
@@ -34,6 +35,7 @@ Error is Shown {
       :absent => "is absent"
       :repeated => "is repeated"
       :inside_tree => "belongs before the first tree"
+      :not_next => "has to be the next line that begins with 'Tree='"
       :unsupported => "marks a kind of model that can't be represented"
       :wrong_count(found, expected) =>
         "needs {expected.with_noun("entry", "entries")}, but has {found}"
@@ -57,13 +59,24 @@ pub fn parse(file: [u8]) -> SavedModel fails Error {
   header = Section { tree: none, lines: parts[0] }
   header.check_is_supported()
   features = header.feature_names()
+
+  // This comes before the trees are read, since one that has lost its line joins the one above.
+  check_tree_numbers(lines[..end])
   var trees = List<SavedTree>()
   for index, part in parts[1..] {
     trees.push(Section { tree: index, lines: part }.saved_tree(features.size))
   }
 
-  if trees.is_empty() { fail header.error("Tree=", :absent) }
+  if trees.is_empty() { fail header.error("Tree=0", :absent) }
   SavedModel { features, trees }
+}
+
+fn check_tree_numbers(lines: [[u8]]) fails Error {
+  for index, number in lines.filter_map(line => line.strip_prefix("Tree=")) {
+    if number.trim().to_int() != index {
+      fail Error { tree: none, name: "Tree={index}", problem: :not_next }
+    }
+  }
 }
 
 // The lines of one tree, or those before the first.

@@ -51,7 +51,7 @@ test "other keys and lines, and all after the end, are ignored, whatever their b
   noise: List<u8> = concat(["thresholds=1\nthreshold\nTree\nx=1\nx=1\nis_linear=0\n", [0xff, '\n']])
   start = concat([noise, "num_tree_per_iteration=1\nnum_leaves=31\n", header, stump, noise])
   after = concat(["end of trees\naverage_output\nTree=2\nend of trees\n", header, noise])
-  expect parse(concat([start, "Tree=\n", tree_lines.join("\n"), "\n", after])) == usual_model()
+  expect parse(concat([start, "Tree=1\n", tree_lines.join("\n"), "\n", after])) == usual_model()
 }
 
 test "a tree of one leaf may have the splits' lists, if they're empty" {
@@ -111,10 +111,17 @@ test "the features are listed once, before the trees, and follow our rules" {
   expect refusal(rest) == "'feature_names' is absent"
   expect refusal(header + header + rest) == "'feature_names' is repeated"
   expect refusal("feature_names=a b a\n{rest}") == "'feature_names' lists 'a' more than once"
-  expect refusal(header + stump + header + rest)
+  expect refusal(header + stump + header + rest.replace("Tree=0", "Tree=1"))
     == "tree 1: 'feature_names' belongs before the first tree"
   expect refusal(concat(["feature_names=a b", [each(0x09, 0x1b, 0xff)], "c\n", rest]))
     == "'feature_names' needs a UTF-8 name with no control character as entry 2"
+}
+
+test "the first tree's line that's out of place is named, even if the tree's keys are still there" {
+  line = each("", " Tree=1", "Tree=", "Tree=x", "Tree=0", "Tree=2", "Tree=-1", "Tree=1 2")
+  keys = "num_leaves=1\nleaf_value=7\n"
+  expect refusal("{header}{stump}{line}\n{keys}Tree=2\n{keys}end of trees")
+    == "'Tree=1' has to be the next line that begins with 'Tree='"
 }
 
 type TreeNumber = Int where 0 <= it < 4
@@ -156,5 +163,5 @@ test "a file is read only with every tree, once and in order" (
 test "a file that's cut short anywhere, or has no trees, is refused" {
   file = file_with(tree_lines).trim_end()
   for size in 0..file.size { expect refusal(file[..size]) == "'end of trees' is absent" }
-  expect refusal("{header}end of trees\n{stump}") == "'Tree=' is absent"
+  expect refusal("{header}end of trees\n{stump}") == "'Tree=0' is absent"
 }
