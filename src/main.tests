@@ -414,6 +414,16 @@ test "a saved model that has lost a tree is refused, and the line is named" with
   })
 }
 
+test "a classifier's classes aren't added together" with scenarios {
+  start = "num_class=3\nobjective=multiclass num_class:3\nfeature_names=x\n\n"
+  trees = saved_stump("Tree=0", "1 2") + saved_stump("Tree=1", "3 4") + saved_stump("Tree=2", "5 6")
+  with_tool(() => {
+    write_file("saved.txt", "{start}{trees}end of trees\n")
+    expect run_command("import saved.txt")
+      == failure(1, "saved.txt: 'num_class' marks a kind of model that can't be represented")
+  })
+}
+
 test "a bad input is named, and the old output is left alone" with scenarios {
   with_tool(() => {
     write_file("out", old_export)
