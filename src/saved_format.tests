@@ -104,6 +104,30 @@ test "a model that we can't represent is refused, wherever it says so" {
   expect refusal(file_with(tree_lines + ["is_linear=0", line])) == "tree 2: {message}"
 }
 
+// The keys with which a trainer says how many scores a row gets.
+type CountKey = num_class | num_tree_per_iteration
+
+// `section` is 0 for the lines before the trees.
+type Count { key: CountKey, scores: Int where 0 <= it <= 3, section: Int where 0 <= it <= 2 }
+
+test "a model is read only if all that it says of its scores is that a row gets one" (
+  counts: List<Count>,
+) {
+  var sections: List<Text> = [header, stump, "Tree=1\n{tree_lines.join("\n")}\n"]
+  for count in counts {
+    sections[count.section].add("{count.key.name}={count.scores}\n")
+  }
+
+  file = "{sections.join("")}end of trees"
+  wrong = counts.filter(count => count.scores != 1)
+  if wrong.is_empty() {
+    expect parse(file) == usual_model()
+  } else {
+    expect refusal(file) is some(message)
+      and wrong.any(count => message.contains("'{count.key.name}' marks a kind of model"))
+  }
+}
+
 test "the features are listed once, before the trees, and follow our rules" {
   rest = "{stump}end of trees"
   expect parse("feature_names=é a=b #c <=\n{rest}").features == ["é", "a=b", "#c", "<="]
