@@ -67,6 +67,6 @@ None.
 - The number after `Tree=` is read as any other integer is, so `Tree=01` counts as `Tree=1`.
 - If only the last of several trees has lost its `Tree=` line, the file is refused for a repeated key
   in the tree above.
-- `is_linear` and `num_tree_per_iteration` may be absent or repeated. They and `average_output` are
-  checked wherever they stand before `end of trees`.
+- `is_linear`, `num_class` and `num_tree_per_iteration` may be absent or repeated. They and
+  `average_output` are checked wherever they stand before `end of trees`.
 - A tree's keys are ignored before the first tree, but `feature_names` inside a tree is refused.

@@ -93,7 +93,7 @@ fn Section.values(self, key: Str) -> List<[u8]> {
 
 fn Section.check_is_supported(self) fails Error {
   if @lines.any(line => line == "average_output") { fail @error("average_output", :unsupported) }
-  for (key, supported) in [("is_linear", 0), ("num_tree_per_iteration", 1)] {
+  for (key, supported) in [("is_linear", 0), ("num_class", 1), ("num_tree_per_iteration", 1)] {
     if @values(key).any(value => value.trim().to_int() != supported) {
       fail @error(key, :unsupported)
     }

@@ -98,7 +98,8 @@ test "a huge count of leaves isn't believed" {
 }
 
 test "a model that we can't represent is refused, wherever it says so" {
-  line = each("average_output", "is_linear=1", "is_linear=", "num_tree_per_iteration=3")
+  line =
+    each("average_output", "is_linear=1", "is_linear=", "num_class=", "num_tree_per_iteration=3")
   message = "'{line.cut('=').0}' marks a kind of model that can't be represented"
   expect refusal("{line}\r\n" + file_with(tree_lines)) == message
   expect refusal(file_with(tree_lines + ["is_linear=0", line])) == "tree 2: {message}"
