@@ -306,6 +306,23 @@ test "the held-out file is never overwritten" with scenarios {
   })
 }
 
+test "--holdout can't be given twice, however it's spelled" with scenarios {
+  first = each("--holdout a.csv", "--holdout=a.csv")
+  second = each("--holdout b.csv", "--holdout=b.csv", "--holdout a.csv")
+  operands = "model.txt train.csv out.htr"
+  arguments = each("{operands} {first} {second}", "{first} {operands} {second}")
+  with_tool(() => {
+    write_file("model.txt", "feature x\ntree\nsplit x <= 2049.5\nleaf 1\nleaf 3\n")
+    write_file("train.csv", "x\n2000\n2100\n")
+    write_file("a.csv", "x\n2050\n")
+    write_file("b.csv", "x\n1\n")
+    refused = run_command("export {arguments}")
+    expect refused.exit_code == 2 and refused.stdout == ""
+    expect refused.stderr.contains("--holdout was given twice")
+    expect read_file_bytes("out.htr") is none
+  })
+}
+
 test "the help mentions held-out rows" with scenarios {
   with_tool(() => {
     expect run_command(each("--help", "export --help")).stdout.contains("--holdout FILE")
