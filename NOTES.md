@@ -58,7 +58,6 @@ None.
 - FILE is refused if a row's prediction overflows 64 bits, before or after the export, or if the
   change between the two does. Changes that only overflow when they're added up still get their mean.
 - FILE is read last, so a fault in MODEL or CSV is reported first. It may be the training CSV itself.
-- If `--holdout` is given twice, only the last counts.
 - `show` stops indenting at 32 levels.
 - A file of version 2 in which no split names a side is read, though it's never written.
 - In SAVED, only spaces separate a list's entries. Extra spaces there or at a line's end are ignored,

@@ -50,7 +50,7 @@ claim never uses files except [files.read, io.save]
 claim never uses io.save except [export]
 
 fn main() -> u8 {
-  options = cli.read<Options>("halftree") catch e { return cli.report(e) }
+  options = cli.read<Options>("halftree", reject_repeats: true) catch e { return cli.report(e) }
   run(options.command) catch failure {
     return match failure {
       Refusal(e) => io.report(1, "halftree: {e.path}: {system.unquoted_line(e.reason)}")
