@@ -260,6 +260,25 @@ test "a held-out prediction moves with its leaf, though no row changed sides" wi
   with_tool(() => expect_held_out(stump, "x\n0\n", "x\n0.5\n7\n-1\n9\n", report, added))
 }
 
+test "three rows that each move by 0.1 have the mean 0.1" with scenarios {
+  model = "feature x\ntree\nsplit x <= 2049.5\nleaf 0\nleaf 0.1\n"
+  report = """
+    splits: 1 half, 0 full precision
+    leaves: 2 half, 0 full precision
+    samples: 2, none changed sides
+    prediction change: largest 0.00002441406250000555 (sample 2), mean 0.000012207031250002776
+    file: 30 bytes
+
+    """
+  added = """
+    held-out samples: 3, 3 changed sides
+    held-out prediction change: largest 0.1 (sample 1), mean 0.1
+
+    """
+  held = "x\n2050\n2049.75\n2050\n"
+  with_tool(() => expect_held_out(model, "x\n2000\n2100\n", held, report, added))
+}
+
 test "a held-out file that's refused or can't be read is named, and nothing is saved"
     with scenarios {
   with_tool(() => {

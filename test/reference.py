@@ -221,6 +221,11 @@ def check_many_samples():
     assert read_back() == once
 
 
+def check_many_equal_changes():
+    report = export(["a"], [[Node(None, 0.1)]], [[0]], copies=1_000_000)
+    assert "largest 0.00002441406250000555 (sample 1), mean 0.00002441406250000555\n" in report
+
+
 def check_deep_tree():
     depth = 200_000
     chain = [Node(0, 1000.0)] * depth + [Node(None, 0.5)] * (depth + 1)
@@ -329,6 +334,7 @@ def check_refusal_is_quick():
 check_against_plain_version(has_missing=False)
 check_against_plain_version(has_missing=True)
 check_many_samples()
+check_many_equal_changes()
 check_deep_tree()
 check_many_features()
 check_imports()
