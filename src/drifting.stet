@@ -65,6 +65,7 @@ pub spec fn Drift.describes(self, moves: [F64]) -> Bool {
     and @largest == moves[@worst_sample]
     and (every change in moves { change <= @largest })
     and (every change in moves[..@worst_sample] { change < @largest })
+    and @mean <= @largest
     and if added_up(moves).is_finite() {
       identical(@mean, added_up(moves) / F64(@samples))
     } else {
