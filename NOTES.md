@@ -22,6 +22,7 @@ None.
 11. An export never overwrites a file that holds anything but a compact model.
 12. An import that succeeds has every tree of the saved model, once and in order. But whole trees
     that were cut from its end aren't noticed.
+13. A mean change is never above the largest change.
 
 ## Other rules
 - Only the samples that reach a split count there.
@@ -57,6 +58,7 @@ None.
   goes, as /dev/stdout is. Both the model and the report may go to /dev/null.
 - FILE is refused if a row's prediction overflows 64 bits, before or after the export, or if the
   change between the two does. Changes that only overflow when they're added up still get their mean.
+- Where rounding would put a mean change above the largest change, the mean is the largest change.
 - FILE is read last, so a fault in MODEL or CSV is reported first. It may be the training CSV itself.
 - `show` stops indenting at 32 levels.
 - A file of version 2 in which no split names a side is read, though it's never written.

@@ -38,6 +38,7 @@ pub fn measure(before: [F64], after: [F64]) -> Drift fails Overflow {
       largest == moves[worst_sample]
     }
 
+    invariant total >= 0.0 and large_units >= 0.0
     invariant identical(total, added_up(moves[..sample]))
     invariant identical(large_units, added_up_in(large_unit, moves[..sample]))
 
@@ -50,7 +51,9 @@ pub fn measure(before: [F64], after: [F64]) -> Drift fails Overflow {
 
   count = F64(before.size)
   mean = if total.is_finite() { total / count } else { large_units / count * large_unit }
-  Drift { samples: before.size, largest, worst_sample, mean }
+
+  // Rounding can put the mean of nearly equal changes above them all.
+  Drift { samples: before.size, largest, worst_sample, mean: min(mean, largest) }
 }
 
 pub spec fn changes(before: [F64], after: [F64]) -> [F64] {
@@ -67,9 +70,9 @@ pub spec fn Drift.describes(self, moves: [F64]) -> Bool {
     and (every change in moves[..@worst_sample] { change < @largest })
     and @mean <= @largest
     and if added_up(moves).is_finite() {
-      identical(@mean, added_up(moves) / F64(@samples))
+      identical(@mean, min(added_up(moves) / F64(@samples), @largest))
     } else {
-      identical(@mean, added_up_in(large_unit, moves) / F64(@samples) * large_unit)
+      identical(@mean, min(added_up_in(large_unit, moves) / F64(@samples) * large_unit, @largest))
     }
 }
 

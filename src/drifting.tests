@@ -9,6 +9,10 @@ test "the first prediction that isn't finite is refused, on either side" {
   expect measure(overflowed, each(finite, overflowed)) fails Overflow { sample: 1 }
 }
 
+test "a mean that rounding puts below the largest change keeps its digits" {
+  expect measure([0.0; 10], [0.1; 10]).mean == 0.09999999999999999
+}
+
 test "changes whose sum overflows still have their mean" {
   expect measure([0.0; 4], [1e308, -1e308, 0.0, 0.0]).mean == 5e307
   count = each(2, 3, 5, 1000)

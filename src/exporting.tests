@@ -88,7 +88,7 @@ test "an export keeps every rule" (
   moves = rows.map(row => (plain.predict(saved, row) - plain.predict(original, row)).abs())
   expect exported.drift.largest == moves.max()
   expect exported.drift.worst_sample == moves.find(exported.drift.largest)
-  expect exported.drift.mean == moves.sum() / F64(rows.size)
+  expect exported.drift.mean == min(moves.sum() / F64(rows.size), exported.drift.largest)
 }
 
 fn plain_rounding(nodes: [Node], at: Int, rows: [[F64; 3]]) -> F64? {

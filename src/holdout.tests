@@ -59,7 +59,7 @@ fn expect_plain_answers(
   moves = rows.map(row => (plain.predict(saved, row) - plain.predict(original, row)).abs())
   expect held_out.drift.samples == rows.size and held_out.drift.largest == moves.max()
   expect held_out.drift.worst_sample == moves.find(held_out.drift.largest)
-  expect held_out.drift.mean == moves.sum() / F64(rows.size)
+  expect held_out.drift.mean == min(moves.sum() / F64(rows.size), held_out.drift.largest)
   held_out.changed_sides
 }
 

@@ -134,7 +134,8 @@ def check_held_out(names, trees, report, rows, copies=1):
     assert counts == f"held-out samples: {len(changes)}, {changed or 'none'} changed sides"
     if any(changes):
         figures = re.fullmatch(r"held-out prediction change: largest (\S+) \(sample (\d+)\), mean (\S+)", drift)
-        expected = [max(changes), changes.index(max(changes)) + 1, added_up(changes) / len(changes)]
+        mean = min(added_up(changes) / len(changes), max(changes))
+        expected = [max(changes), changes.index(max(changes)) + 1, mean]
         assert list(map(float, figures.groups())) == expected
     else:
         assert drift == "held-out prediction change: none"
