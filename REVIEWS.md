@@ -1,5 +1,7 @@
 # Reviews
 
+The owner has since answered all the questions below. README.md and NOTES.md say what holds today.
+
 ## 2027-01-07, of commit 06f09c0
 
 **No bug found.**
