@@ -1,0 +1,108 @@
+// The command's tests of `import`.
+import server/scenarios { CommandResult, run_command, write_file }
+import ./main { failure, with_tool }
+
+const saved_text: [u8] = embed "../example/saved.txt"
+
+test "a saved model is imported, ready for export" with scenarios {
+  imported = """
+    feature age
+    feature balance
+    feature unused
+    base 0
+
+    tree  # 1
+      split age <= 30.500000000000004 missing right  # full 0x403e800000000001
+        split balance <= 1.0000000180025095e-35 missing left  # full 0x38aa95a5c0000000
+          leaf 0.5  # full 0x3fe0000000000000
+          leaf 2  # full 0x4000000000000000
+        split balance <= -1.0000000180025095e-35 missing right  # full 0xb8aa95a5c0000000
+          leaf -0.25  # full 0xbfd0000000000000
+          leaf 0.1  # full 0x3fb999999999999a
+
+    tree  # 2
+      split age <= 1.7976931348623157e+308 missing right  # full 0x7fefffffffffffff
+        split age <= -3 missing left  # full 0xc008000000000000
+          leaf 1  # full 0x3ff0000000000000
+          leaf 0.125  # full 0x3fc0000000000000
+        leaf -1  # full 0xbff0000000000000
+
+    tree  # 3
+      leaf 0.75  # full 0x3fe8000000000000
+
+    """
+  with_tool(() => {
+    write_file("saved", saved_text)
+    expect run_command("import saved") == CommandResult { stdout: imported }
+    write_file("model", imported)
+    write_file("csv", "age,balance,unused\n30,0,\nNA,,\n31,-1,\n")
+    expect run_command("export model csv out").stdout.contains("samples: 3, none changed sides\n")
+  })
+}
+
+fn saved_tree(decisions: Str, lefts: Str) -> Text {
+  """
+    feature_names=a b
+    Tree=0
+    num_leaves=3
+    split_feature=0 1
+    threshold=1.5 0
+    decision_type={decisions}
+    left_child={lefts}
+    right_child=1 -3
+    leaf_value=1 2 3
+
+    """
+}
+
+test "a saved model that's refused prints only why" with scenarios {
+  with_tool(() => {
+    write_file("category", saved_tree("2 1", "-1 -2") + "end of trees\n")
+    write_file("circle", saved_tree("2 2", "-1 0") + "end of trees\n")
+    write_file("short", saved_tree("2 2", "-1 -2"))
+    expect run_command("import category")
+      == failure(1, "category: tree 1: 'decision_type' needs 0, 2, 8 or 10 as entry 2")
+    expect run_command("import circle")
+      == failure(1, "circle: tree 1: left_child and right_child reach split 0 more than once")
+    expect run_command("import short") == failure(1, "short: 'end of trees' is absent")
+    expect run_command("import x") == failure(2, "\"x\": no such file or folder")
+  })
+}
+
+fn saved_stump(start: Str, leaves: Str) -> Text {
+  """
+    {start}
+    num_leaves=2
+    split_feature=0
+    threshold=1.5
+    decision_type=2
+    left_child=-1
+    right_child=-2
+    leaf_value={leaves}
+
+
+    """
+}
+
+test "a saved model that has lost a tree is refused, and the line is named" with scenarios {
+  (trees, line) = each(
+    (saved_stump(" Tree=0", "1 2") + saved_stump("Tree=1", "3 4"), "Tree=0"),
+    (saved_stump("", "1 2") + saved_stump("Tree=1", "3 4"), "Tree=0"),
+    (saved_stump("Tree=0", "1 2") + saved_stump("Tree=2", "5 6"), "Tree=1"),
+  )
+  with_tool(() => {
+    write_file("saved.txt", "feature_names=x\n\n{trees}end of trees\n")
+    expect run_command("import saved.txt")
+      == failure(1, "saved.txt: '{line}' has to be the next line that begins with 'Tree='")
+  })
+}
+
+test "a classifier's classes aren't added together" with scenarios {
+  start = "num_class=3\nobjective=multiclass num_class:3\nfeature_names=x\n\n"
+  trees = saved_stump("Tree=0", "1 2") + saved_stump("Tree=1", "3 4") + saved_stump("Tree=2", "5 6")
+  with_tool(() => {
+    write_file("saved.txt", "{start}{trees}end of trees\n")
+    expect run_command("import saved.txt")
+      == failure(1, "saved.txt: 'num_class' marks a kind of model that can't be represented")
+  })
+}
