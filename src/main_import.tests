@@ -40,10 +40,10 @@ test "a saved model is imported, ready for export" with scenarios {
   })
 }
 
-fn saved_tree(decisions: Str, lefts: Str) -> Text {
+// A tree of two splits, on the features a and b, below the line `start`.
+fn saved_tree(start: Str, decisions: Str = "2 2", lefts: Str = "-1 -2") -> Text {
   """
-    feature_names=a b
-    Tree=0
+    {start}
     num_leaves=3
     split_feature=0 1
     threshold=1.5 0
@@ -52,14 +52,17 @@ fn saved_tree(decisions: Str, lefts: Str) -> Text {
     right_child=1 -3
     leaf_value=1 2 3
 
+
     """
 }
 
+const names = "feature_names=a b\n\n"
+
 test "a saved model that's refused prints only why" with scenarios {
   with_tool(() => {
-    write_file("category", saved_tree("2 1", "-1 -2") + "end of trees\n")
-    write_file("circle", saved_tree("2 2", "-1 0") + "end of trees\n")
-    write_file("short", saved_tree("2 2", "-1 -2"))
+    write_file("category", names + saved_tree("Tree=0", decisions: "2 1") + "end of trees\n")
+    write_file("circle", names + saved_tree("Tree=0", lefts: "-1 0") + "end of trees\n")
+    write_file("short", names + saved_tree("Tree=0"))
     expect run_command("import category")
       == failure(1, "category: tree 1: 'decision_type' needs 0, 2, 8 or 10 as entry 2")
     expect run_command("import circle")
@@ -69,37 +72,19 @@ test "a saved model that's refused prints only why" with scenarios {
   })
 }
 
-fn saved_stump(start: Str, leaves: Str) -> Text {
-  """
-    {start}
-    num_leaves=2
-    split_feature=0
-    threshold=1.5
-    decision_type=2
-    left_child=-1
-    right_child=-2
-    leaf_value={leaves}
-
-
-    """
-}
-
 test "a saved model that has lost a tree is refused, and the line is named" with scenarios {
-  (trees, line) = each(
-    (saved_stump(" Tree=0", "1 2") + saved_stump("Tree=1", "3 4"), "Tree=0"),
-    (saved_stump("", "1 2") + saved_stump("Tree=1", "3 4"), "Tree=0"),
-    (saved_stump("Tree=0", "1 2") + saved_stump("Tree=2", "5 6"), "Tree=1"),
-  )
+  (first, second, line) =
+    each((" Tree=0", "Tree=1", "Tree=0"), ("", "Tree=1", "Tree=0"), ("Tree=0", "Tree=2", "Tree=1"))
   with_tool(() => {
-    write_file("saved.txt", "feature_names=x\n\n{trees}end of trees\n")
+    write_file("saved.txt", "{names}{saved_tree(first)}{saved_tree(second)}end of trees\n")
     expect run_command("import saved.txt")
       == failure(1, "saved.txt: '{line}' has to be the next line that begins with 'Tree='")
   })
 }
 
 test "a classifier's classes aren't added together" with scenarios {
-  start = "num_class=3\nobjective=multiclass num_class:3\nfeature_names=x\n\n"
-  trees = saved_stump("Tree=0", "1 2") + saved_stump("Tree=1", "3 4") + saved_stump("Tree=2", "5 6")
+  start = "num_class=3\nobjective=multiclass num_class:3\n{names}"
+  trees = saved_tree("Tree=0") + saved_tree("Tree=1") + saved_tree("Tree=2")
   with_tool(() => {
     write_file("saved.txt", "{start}{trees}end of trees\n")
     expect run_command("import saved.txt")

@@ -5,19 +5,13 @@ import server/scenarios { main_host, read_file_bytes, write_file }
 import ./main { csv_text, failure, model_text, old_export, with_tool }
 
 test "an input is never overwritten" with scenarios {
-  with_tool(() => {
-    refused = run_command("export model csv {each("model", "./csv")}")
-    expect refused.exit_code == 2 and refused.stderr.contains("OUT is one of the inputs")
-    expect read_file_bytes("model") == model_text and read_file_bytes("csv") == csv_text
-  })
-}
-
-test "the held-out file is never overwritten" with scenarios {
+  out_and_option = each("model", "./csv", "held --holdout held", "./held --holdout held")
   with_tool(() => {
     write_file("held", csv_text)
-    refused = run_command("export model csv {each("held", "./held")} --holdout held")
+    refused = run_command("export model csv {out_and_option}")
     expect refused.exit_code == 2 and refused.stderr.contains("OUT is one of the inputs")
-    expect read_file_bytes("held") == csv_text
+    expect read_file_bytes("model") == model_text
+    expect read_file_bytes("csv") == csv_text and read_file_bytes("held") == csv_text
   })
 }
 
