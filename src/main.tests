@@ -174,3 +174,13 @@ test "a bad input is named, and the old output is left alone" with scenarios {
     expect read_file_bytes("out") == old_export
   })
 }
+
+test "a compact file that's cut short is told from one of a later version" with scenarios {
+  with_tool(() => {
+    write_file("cut", "HTR\u{2}cut")
+    write_file("later", "HTR\u{3}a later version")
+    expect run_command("show cut") == failure(1, "cut: the file is damaged: its checksum is wrong")
+    expect run_command("show later")
+      == failure(1, "later: this isn't a compact model, or is from another version")
+  })
+}

@@ -95,6 +95,79 @@ test "a held-out row that reaches another leaf of equal value changed sides" wit
   with_tool(() => expect_held_out(model, "income\n3000.25\n3001\nNA\n", held, report, added))
 }
 
+test "a report names each kind of full-precision node, before the held-out lines" with scenarios {
+  model = """
+    feature size
+    feature net gain
+    base -2.0
+    tree
+    split size <= 2049.0
+    leaf 2051.0
+    split size <= 1000000.0
+    leaf 70000.5
+    leaf 65519.0
+    tree
+    split net gain <= -1000000.0 missing left
+    leaf -1e-30
+    split net gain <= -0.1 missing right
+    leaf 0.25
+    leaf 0.3
+
+    """
+  csv = """
+    \u{feff}note, net gain ,size\r
+    "two
+    lines, quoted",-7e4,2000\r
+    \r
+    b,na,"90000"\r
+    c, 1 ,3000\r
+
+    """
+  held = "size,net gain\n2048.5,0\n2e6,-2e6\n2048.5,\n"
+  report = """
+    tree 1, node 3: split size <= 1000000 keeps full precision: no half float is at least 90000
+    tree 1, node 4: leaf 70000.5 keeps full precision: it's too large for a half float
+    tree 2, node 1: split net gain <= -1000000 missing left keeps full precision: no half float is below -70000
+    splits: 2 half, 2 full precision
+    leaves: 5 half, 1 full precision
+    samples: 3, none changed sides
+    prediction change: largest 1 (sample 1), mean 0.33334960937402985
+    file: 83 bytes
+
+    """
+  added = """
+    held-out samples: 3, 2 changed sides
+    held-out prediction change: largest 67949.50004882812 (sample 1), mean 45304.66668294271
+
+    """
+  shown = """
+    feature size
+    feature net gain
+    base -2
+
+    tree  # 1
+      split size <= 2048  # half 0x6800
+        leaf 2052  # half 0x6802
+        split size <= 1000000  # full 0x412e848000000000
+          leaf 70000.5  # full 0x40f1170800000000
+          leaf 65504  # half 0x7bff
+
+    tree  # 2
+      split net gain <= -1000000 missing left  # full 0xc12e848000000000
+        leaf -0  # half 0x8000
+        split net gain <= -0.0999755859375 missing right  # half 0xae66
+          leaf 0.25  # half 0x3400
+          leaf 0.300048828125  # half 0x34cd
+
+    """
+  with_tool(() => {
+    expect_held_out(model, csv, held, report, added)
+    expect run_command("export model csv out --holdout=held")
+      == CommandResult { stdout: report + added }
+    expect run_command("show out") == CommandResult { stdout: shown }
+  })
+}
+
 const stump = "feature x\ntree\nsplit x <= 0.5\nleaf 1\nleaf 0.3\n"
 
 test "a held-out prediction moves with its leaf, though no row changed sides" with scenarios {
@@ -162,11 +235,11 @@ test "a held-out row whose prediction or change overflows is refused" with scena
     write_file("csv", "x\n0\n")
     write_file("held", "x\n0\n2050\n")
     write_file("out", old_export)
-    expect run_command("export model csv out --holdout held") == failure(
+    expect run_command("export model csv {each("out", "new")} --holdout held") == failure(
       1,
       "held: the prediction for sample 2, or its change, is too large for a 64-bit float",
     )
-    expect read_file_bytes("out") == old_export
+    expect read_file_bytes("out") == old_export and read_file_bytes("new") is none
   })
 }
 

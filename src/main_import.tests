@@ -40,6 +40,48 @@ test "a saved model is imported, ready for export" with scenarios {
   })
 }
 
+test "a saved model's line ends, spaces and order of keys don't matter" with scenarios {
+  saved = """
+    \u{feff}feature_names=x y
+    num_class=1
+    objective=binary sigmoid:1
+
+    Tree=0
+    num_leaves=1
+    leaf_value=-0
+
+    Tree=01
+    leaf_value= 1  2\u{20}
+    right_child=-1
+    left_child=-2
+    decision_type=0
+    threshold=-0.5
+    split_feature=1
+    num_leaves=2
+    end of trees
+    Tree=7
+
+    """
+  imported = """
+    feature x
+    feature y
+    base 0
+
+    tree  # 1
+      leaf -0  # full 0x8000000000000000
+
+    tree  # 2
+      split y <= -0.5 missing right  # full 0xbfe0000000000000
+        leaf 2  # full 0x4000000000000000
+        leaf 1  # full 0x3ff0000000000000
+
+    """
+  with_tool(() => {
+    write_file("saved", saved.replace("\n", "\r\n"))
+    expect run_command("import saved") == CommandResult { stdout: imported }
+  })
+}
+
 // A tree of two splits, on the features a and b, below the line `start`.
 fn saved_tree(start: Str, decisions: Str = "2 2", lefts: Str = "-1 -2") -> Text {
   """

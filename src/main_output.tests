@@ -8,8 +8,8 @@ test "an input is never overwritten" with scenarios {
   out_and_option = each("model", "./csv", "held --holdout held", "./held --holdout held")
   with_tool(() => {
     write_file("held", csv_text)
-    refused = run_command("export model csv {out_and_option}")
-    expect refused.exit_code == 2 and refused.stderr.contains("OUT is one of the inputs")
+    expect run_command("export model csv {out_and_option}")
+      == failure(2, "OUT is one of the inputs (see --help)")
     expect read_file_bytes("model") == model_text
     expect read_file_bytes("csv") == csv_text and read_file_bytes("held") == csv_text
   })
@@ -74,6 +74,13 @@ test "OUT is refused before the inputs are read" with scenarios {
   with_tool(() => {
     write_file("out", "notes")
     expect run_command("export absent absent out --holdout absent") == occupied("out")
+  })
+}
+
+test "an OUT that's a folder is refused" with scenarios {
+  with_tool(() => {
+    write_file("out/notes", "notes")
+    expect run_command("export model csv out") == failure(2, "\"out\": it's a folder")
   })
 }
 

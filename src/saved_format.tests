@@ -149,6 +149,15 @@ test "the first tree's line that's out of place is named, even if the tree's key
     == "'Tree=1' has to be the next line that begins with 'Tree='"
 }
 
+test "of two faults, the header's is named first, then a tree's number, and then a tree's keys" {
+  trees = "Tree=0\nnum_leaves=1\nleaf_value=nan\nTree=2\nnum_leaves=1\nleaf_value=1\nend of trees\n"
+  expect refusal("num_class=2\n{trees}")
+    == "'num_class' marks a kind of model that can't be represented"
+  expect refusal(trees) == "'feature_names' is absent"
+  expect refusal("feature_names=x\n{trees}")
+    == "'Tree=1' has to be the next line that begins with 'Tree='"
+}
+
 type TreeNumber = Int where 0 <= it < 4
 type Start = intact | indented | deleted
 

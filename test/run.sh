@@ -52,6 +52,10 @@ grep -q 'OUT is standard output' stderr
 [ ! -s through_pipe ]
 "$PROGRAM" export model csv /dev/null > /dev/null
 
+# Even /dev/null can't be both OUT and an input.
+expect_exit 2 export model /dev/null /dev/null
+grep -q 'OUT is one of the inputs' stderr
+
 # Other data is never overwritten, whatever name leads to it.
 cp csv data
 ln -s data data_link
