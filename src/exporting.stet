@@ -39,7 +39,7 @@ pub fn export(original: Model, samples: Samples) -> Export fails Overflow {
     }
   }
 
-  // The drift is that of the saved model's predictions, over all the samples.
+  // The drift is that of the compact model's predictions, over all the samples.
   claim if succeeds {
     result.drift.describes(changes(result.model, original, samples.rows()))
   }
@@ -78,18 +78,18 @@ pub fn export(original: Model, samples: Samples) -> Export fails Overflow {
   }
 }
 
-spec fn keeps_paths(saved: Model, original: Model, samples: [[F64]]) -> Bool {
-  saved.trees.size == original.trees.size and every index, tree in original.trees {
+spec fn keeps_paths(compact: Model, original: Model, samples: [[F64]]) -> Bool {
+  compact.trees.size == original.trees.size and every index, tree in original.trees {
     every sample in samples {
-      paths.path(saved.trees[index].nodes, sample) == paths.path(tree.nodes, sample)
+      paths.path(compact.trees[index].nodes, sample) == paths.path(tree.nodes, sample)
     }
   }
 }
 
-pub spec fn changes(saved: Model, original: Model, samples: [[F64]]) -> [F64] {
+pub spec fn changes(compact: Model, original: Model, samples: [[F64]]) -> [F64] {
   samples.map(
     sample => (
-      paths.prediction(saved.base.value(), saved.trees, sample)
+      paths.prediction(compact.base.value(), compact.trees, sample)
         - paths.prediction(original.base.value(), original.trees, sample)
     ).abs()
   )
@@ -109,29 +109,29 @@ spec fn moves_a_sample(threshold: F64, nodes: [Node], at: Int, samples: [[F64]])
   }
 }
 
-spec fn is_rounded_model(saved: Model, original: Model, gaps: [List<Gap>]) -> Bool {
-  saved.features == original.features
-    and saved.base == original.base
-    and saved.trees.size == original.trees.size
+spec fn is_rounded_model(compact: Model, original: Model, gaps: [List<Gap>]) -> Bool {
+  compact.features == original.features
+    and compact.base == original.base
+    and compact.trees.size == original.trees.size
     and gaps.size == original.trees.size
     and every index, tree in original.trees {
-      is_rounded_tree(saved.trees[index].nodes, tree.nodes, gaps[index])
+      is_rounded_tree(compact.trees[index].nodes, tree.nodes, gaps[index])
     }
 }
 
-spec fn is_rounded_tree(saved: [Node], original: [Node], gaps: [Gap]) -> Bool {
-  saved.size == original.size
+spec fn is_rounded_tree(compact: [Node], original: [Node], gaps: [Gap]) -> Bool {
+  compact.size == original.size
     and gaps.size == original.size
-    and every at, node in original { is_rounded_node(saved[at], node, gaps[at]) }
+    and every at, node in original { is_rounded_node(compact[at], node, gaps[at]) }
 }
 
 // A node keeps its kind, its feature and its side for missing values. It stays at full precision
 // only if no half float will do, and then keeps every bit.
-spec fn is_rounded_node(saved: Node, original: Node, gap: Gap) -> Bool {
-  match (saved, original) {
+spec fn is_rounded_node(compact: Node, original: Node, gap: Gap) -> Bool {
+  match (compact, original) {
     (:leaf(:half(chosen)), :leaf(value)) =>
       value.value().abs() < 65_520.0 and rounding.is_nearest(chosen, value.value())
-    (:leaf(:full(_)), :leaf(value)) => value.value().abs() >= 65_520.0 and saved == original
+    (:leaf(:full(_)), :leaf(value)) => value.value().abs() >= 65_520.0 and compact == original
     (:split(same, :half(chosen), side), :split(feature, threshold, missing)) => same == feature
       and side == missing
       and is_in_gap(chosen, gap)
@@ -140,7 +140,7 @@ spec fn is_rounded_node(saved: Node, original: Node, gap: Gap) -> Bool {
           rounding.is_as_near(halves.value(chosen), halves.value(other), threshold.value())
         }
       }
-    (:split(_, :full(_), _), :split(_, _, _)) => saved == original
+    (:split(_, :full(_), _), :split(_, _, _)) => compact == original
       and every other: F16 { not is_in_gap(other, gap) }
     else => false
   }

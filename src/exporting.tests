@@ -56,13 +56,13 @@ test "an export keeps every rule" (
   original = generated.model(sketches, Crowded.number)
   rows = generated.rows([first] + rest)
   exported = export(original, generated.samples(rows, 5))
-  saved = binary_format.decode(exported.file)
-  expect saved.features == original.features and saved.base == original.base
-  expect saved.trees.size == original.trees.size
+  compact = binary_format.decode(exported.file)
+  expect compact.features == original.features and compact.base == original.base
+  expect compact.trees.size == original.trees.size
 
   printed = report.text(exported)
   for index, tree in original.trees {
-    nodes = saved.trees[index].nodes
+    nodes = compact.trees[index].nodes
     expect nodes.size == tree.nodes.size
     for row in rows { expect plain.path(nodes, row) == plain.path(tree.nodes, row) }
     for at, node in tree.nodes {
@@ -77,7 +77,7 @@ test "an export keeps every rule" (
     }
   }
 
-  all_nodes = saved.trees.flat_map(tree => tree.nodes)
+  all_nodes = compact.trees.flat_map(tree => tree.nodes)
   for (kind, is_leaf) in [("splits", false), ("leaves", true)] {
     of_kind = all_nodes.filter(node => (node is :leaf(_)) == is_leaf)
     full = of_kind.count(node => node.number() is :full(_))
@@ -85,7 +85,7 @@ test "an export keeps every rule" (
   }
 
   expect printed.lines().has("samples: {rows.size}, none changed sides")
-  moves = rows.map(row => (plain.predict(saved, row) - plain.predict(original, row)).abs())
+  moves = rows.map(row => (plain.predict(compact, row) - plain.predict(original, row)).abs())
   expect exported.drift.largest == moves.max()
   expect exported.drift.worst_sample == moves.find(exported.drift.largest)
   expect exported.drift.mean == min(moves.sum() / F64(rows.size), exported.drift.largest)

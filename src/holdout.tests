@@ -6,10 +6,10 @@ import ./plain
 import ./text_format
 import ./training
 
-fn measure_texts(original_text: Str, saved_text: Str, csv_text: Str) -> Holdout {
+fn measure_texts(original_text: Str, compact_text: Str, csv_text: Str) -> Holdout {
   original = text_format.parse(original_text)
   samples = training.parse(csv_text, original.features, original.may_be_missing())
-  measure(original, text_format.parse(saved_text), samples)
+  measure(original, text_format.parse(compact_text), samples)
 }
 
 fn stump(threshold: F64, left: F64, right: F64) -> Text {
@@ -18,8 +18,8 @@ fn stump(threshold: F64, left: F64, right: F64) -> Text {
 
 test "a row counts once, however many trees it changes sides in" {
   original = "feature a\n" + stump(1.0, 0.0, 1.0) + stump(1.0, 0.0, 2.0)
-  saved = "feature a\n" + stump(2.0, 0.0, 1.0) + stump(3.0, 0.0, 2.0)
-  expect measure_texts(original, saved, "a\n1\n3\n2\n4") == Holdout {
+  compact = "feature a\n" + stump(2.0, 0.0, 1.0) + stump(3.0, 0.0, 2.0)
+  expect measure_texts(original, compact, "a\n1\n3\n2\n4") == Holdout {
     changed_sides: 2,
     drift: Drift { samples: 4, largest: 3.0, worst_sample: 2, mean: 1.25 },
   }
@@ -28,8 +28,8 @@ test "a row counts once, however many trees it changes sides in" {
 test "a row changes sides even if its prediction stays, by equal leaves or by changes that cancel" {
   (left, right) = each((5.0, 5.0), (1.0, 2.0))
   original = "feature a\n" + stump(1.0, left, right) + stump(1.0, right, left)
-  saved = "feature a\n" + stump(2.0, left, right) + stump(2.0, right, left)
-  held_out = measure_texts(original, saved, "a\n1.5")
+  compact = "feature a\n" + stump(2.0, left, right) + stump(2.0, right, left)
+  held_out = measure_texts(original, compact, "a\n1.5")
   expect held_out.changed_sides == 1 and held_out.drift.largest == 0.0
 }
 
@@ -52,11 +52,11 @@ fn expect_plain_answers(
   rows: [[F64; 3]],
   block_size: Size,
 ) -> Int {
-  saved = exporting.export(original, generated.samples(trained_on, 5)).model
-  held_out = measure(original, saved, generated.samples(rows, block_size))
+  compact = exporting.export(original, generated.samples(trained_on, 5)).model
+  held_out = measure(original, compact, generated.samples(rows, block_size))
   expect held_out.changed_sides
-    == rows.count(row => plain.leaves(saved, row) != plain.leaves(original, row))
-  moves = rows.map(row => (plain.predict(saved, row) - plain.predict(original, row)).abs())
+    == rows.count(row => plain.leaves(compact, row) != plain.leaves(original, row))
+  moves = rows.map(row => (plain.predict(compact, row) - plain.predict(original, row)).abs())
   expect held_out.drift.samples == rows.size and held_out.drift.largest == moves.max()
   expect held_out.drift.worst_sample == moves.find(held_out.drift.largest)
   expect held_out.drift.mean == min(moves.sum() / F64(rows.size), held_out.drift.largest)

@@ -143,11 +143,11 @@ fn export(model_path: Path, csv_path: Path, out: Path, holdout_path: Path?) {
   claim before report.text(reported, held_out) {
     (held_out is none) == (holdout_path is none)
       and if held_out is some(figures) {
-        any measure_held_out(path, original, saved) returned measured {
+        any measure_held_out(path, original, compact) returned measured {
           identical(measured, figures)
             and holdout_path == path
             and exporting.export(original, _) called
-            and binary_format.decode(reported.file) == saved
+            and binary_format.decode(reported.file) == compact
         }
       }
   }
@@ -185,17 +185,19 @@ fn check_is_replaceable(out: Path) {
   if size > 0 and not binary_format.has_header(start[..size]) { fail Occupied { path: out } }
 }
 
-fn measure_held_out(path: Path, original: Model, saved: Model) -> Holdout {
-  proved require original.is_well_formed() and saved.is_well_formed()
+fn measure_held_out(path: Path, original: Model, compact: Model) -> Holdout {
+  proved require original.is_well_formed() and compact.is_well_formed()
 
   // The figures are those of all the file's rows.
   claim if succeeds {
     any read_samples(source, for_model) returned samples {
-      source == path and for_model == original and result.describes(original, saved, samples.rows())
+      source == path
+        and for_model == original
+        and result.describes(original, compact, samples.rows())
     }
   }
 
-  holdout.measure(original, saved, read_samples(path, original)) catch drifting.Overflow(e) {
+  holdout.measure(original, compact, read_samples(path, original)) catch drifting.Overflow(e) {
     number = "the prediction for sample {e.sample + 1}, or its change,"
     fail Refusal { path, reason: "{number} is too large for a 64-bit float" }
   }

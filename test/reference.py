@@ -126,10 +126,10 @@ def check_held_out(names, trees, report, rows, copies=1):
     def predict(model, leaves):
         return added_up(tree[at].number for tree, at in zip(model, leaves))
 
-    saved = read_back()[1]
-    pairs = list(zip(leaves_reached(trees, rows), leaves_reached(saved, rows)))
+    compact = read_back()[1]
+    pairs = list(zip(leaves_reached(trees, rows), leaves_reached(compact, rows)))
     changed = sum(old != new for old, new in pairs) * copies
-    changes = [abs(predict(saved, new) - predict(trees, old)) for old, new in pairs] * copies
+    changes = [abs(predict(compact, new) - predict(trees, old)) for old, new in pairs] * copies
     counts, drift = longer[len(report) :].splitlines()
     assert counts == f"held-out samples: {len(changes)}, {changed or 'none'} changed sides"
     if any(changes):
@@ -161,16 +161,16 @@ def check_against_plain_version(has_missing):
             row[:3] = [math.nan if rng.random() < 0.3 else value for value in row[:3]]
 
     report = export(names, trees, rows)
-    saved_names, saved_trees = read_back()
-    assert saved_names == names and list(map(len, saved_trees)) == list(map(len, trees))
+    compact_names, compact_trees = read_back()
+    assert compact_names == names and list(map(len, compact_trees)) == list(map(len, trees))
 
     before, after, kept = [0.0] * len(rows), [0.0] * len(rows), []
-    for index, (tree, saved) in enumerate(zip(trees, saved_trees)):
+    for index, (tree, compact) in enumerate(zip(trees, compact_trees)):
         waiting = [range(len(rows))]
-        for at, (node, saved_node) in enumerate(zip(tree, saved)):
-            feature, old, new = node.feature, node.number, saved_node.number
+        for at, (node, compact_node) in enumerate(zip(tree, compact)):
+            feature, old, new = node.feature, node.number, compact_node.number
             reaching = waiting.pop()
-            assert (saved_node.feature, saved_node.side) == (feature, node.side)
+            assert (compact_node.feature, compact_node.side) == (feature, node.side)
             if feature is None:
                 assert new == struct.unpack("<e", struct.pack("<e", old))[0]
                 for i in reaching:
@@ -178,7 +178,7 @@ def check_against_plain_version(has_missing):
                     after[i] += new
                 continue
 
-            assert all(goes_left(node, rows[i]) == goes_left(saved_node, rows[i]) for i in reaching)
+            assert all(goes_left(node, rows[i]) == goes_left(compact_node, rows[i]) for i in reaching)
             left = [i for i in reaching if goes_left(node, rows[i])]
             right = [i for i in reaching if not goes_left(node, rows[i])]
             waiting += [right, left]

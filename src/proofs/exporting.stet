@@ -2,74 +2,75 @@
 
 part of exporting
 
-spec fn has_same_shape(saved: [Node], original: [Node]) -> Bool {
-  saved.size == original.size
-    and every at in 0..original.size { (saved[at] is :leaf(_)) == (original[at] is :leaf(_)) }
+spec fn has_same_shape(compact: [Node], original: [Node]) -> Bool {
+  compact.size == original.size
+    and every at in 0..original.size { (compact[at] is :leaf(_)) == (original[at] is :leaf(_)) }
 }
 
-proof fn stays_well_formed(saved: Tree, original: Tree, gaps: [Gap], feature_count: Size) {
-  require is_rounded_tree(saved.nodes, original.nodes, gaps), original.is_well_formed(feature_count)
-  claim saved.is_well_formed(feature_count)
+proof fn stays_well_formed(compact: Tree, original: Tree, gaps: [Gap], feature_count: Size) {
+  require is_rounded_tree(compact.nodes, original.nodes, gaps),
+    original.is_well_formed(feature_count)
+  claim compact.is_well_formed(feature_count)
 
   halves.values_are_in_range()
-  same_missing(saved.nodes, original.nodes)
+  same_missing(compact.nodes, original.nodes)
 }
 
-proof fn same_missing(saved: [Node], original: [Node]) {
-  require has_same_shape(saved, original)
-  claim every end in 0..=saved.size {
-    models.missing_subtrees(saved[..end]) == models.missing_subtrees(original[..end])
+proof fn same_missing(compact: [Node], original: [Node]) {
+  require has_same_shape(compact, original)
+  claim every end in 0..=compact.size {
+    models.missing_subtrees(compact[..end]) == models.missing_subtrees(original[..end])
   }
 }
 
-proof fn same_subtree_end(saved: [Node], original: [Node], root: Int) {
-  require has_same_shape(saved, original)
+proof fn same_subtree_end(compact: [Node], original: [Node], root: Int) {
+  require has_same_shape(compact, original)
   decreases original.size - root
-  claim paths.subtree_end(saved, root) == paths.subtree_end(original, root)
+  claim paths.subtree_end(compact, root) == paths.subtree_end(original, root)
 
   if paths.is_split(original, root) {
-    same_subtree_end(saved, original, root + 1)
-    same_subtree_end(saved, original, paths.subtree_end(original, root + 1))
+    same_subtree_end(compact, original, root + 1)
+    same_subtree_end(compact, original, paths.subtree_end(original, root + 1))
   }
 }
 
-proof fn paths_are_kept(saved: [Node], original: [Node], gaps: [Gap], samples: [[F64]]) {
-  require is_rounded_tree(saved, original, gaps), paths.are_tree_gaps(gaps, original, samples)
-  claim every sample in samples { paths.path(saved, sample) == paths.path(original, sample) }
+proof fn paths_are_kept(compact: [Node], original: [Node], gaps: [Gap], samples: [[F64]]) {
+  require is_rounded_tree(compact, original, gaps), paths.are_tree_gaps(gaps, original, samples)
+  claim every sample in samples { paths.path(compact, sample) == paths.path(original, sample) }
 
-  prove has_same_shape(saved, original)
-  prove every sample in samples { paths.path(saved, sample) == paths.path(original, sample) } by {
+  prove has_same_shape(compact, original)
+  prove every sample in samples { paths.path(compact, sample) == paths.path(original, sample) } by {
     prove every at in paths.path(original, sample) {
       if paths.is_split(original, at) {
-        paths.goes_left(saved, sample, at) == paths.goes_left(original, sample, at)
+        paths.goes_left(compact, sample, at) == paths.goes_left(original, sample, at)
       }
     }
 
-    same_path_from(saved, original, sample, 0)
+    same_path_from(compact, original, sample, 0)
   }
 }
 
-proof fn same_path_from(saved: [Node], original: [Node], sample: [F64], from: Int) {
-  require has_same_shape(saved, original)
+proof fn same_path_from(compact: [Node], original: [Node], sample: [F64], from: Int) {
+  require has_same_shape(compact, original)
   require every at in paths.path_from(original, sample, from) {
     if paths.is_split(original, at) {
-      paths.goes_left(saved, sample, at) == paths.goes_left(original, sample, at)
+      paths.goes_left(compact, sample, at) == paths.goes_left(original, sample, at)
     }
   }
 
   decreases original.size - from
-  claim paths.path_from(saved, sample, from) == paths.path_from(original, sample, from)
+  claim paths.path_from(compact, sample, from) == paths.path_from(original, sample, from)
 
   if paths.is_split(original, from) {
-    same_subtree_end(saved, original, from + 1)
-    same_path_from(saved, original, sample, paths.child(original, sample, from))
+    same_subtree_end(compact, original, from + 1)
+    same_path_from(compact, original, sample, paths.child(original, sample, from))
   }
 }
 
 // A half float that's outside the gap has passed the sample at one of its ends.
-proof fn full_is_needed(saved: [Node], original: [Node], gaps: [Gap], samples: [[F64]]) {
-  require is_rounded_tree(saved, original, gaps), paths.are_tree_gaps(gaps, original, samples)
-  claim every at, node in saved {
+proof fn full_is_needed(compact: [Node], original: [Node], gaps: [Gap], samples: [[F64]]) {
+  require is_rounded_tree(compact, original, gaps), paths.are_tree_gaps(gaps, original, samples)
+  claim every at, node in compact {
     if node is :split(_, :full(_), _) { needs_full_precision(original, at, samples) }
   }
 
