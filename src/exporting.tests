@@ -94,7 +94,7 @@ test "an export keeps every rule" (
 fn plain_rounding(nodes: [Node], at: Int, rows: [[F64; 3]]) -> F64? {
   value = nodes[at].number().value()
   if nodes[at] is :split(_, _, _) {
-    (left, right) = plain.sides(nodes, at, rows)
+    (left, right) = plain.gap_ends(nodes, at, rows)
     return plain.nearest_half(value, left, right)
   }
 

@@ -14,7 +14,7 @@ pub data Sketch<T> { feature: Feature?, number: T, missing: Side? = none }
 
 // Begins a new tree whenever one is complete, and completes the last with leaves.
 pub fn model<T>(sketches: [Sketch<T>], to_number: fn(T) -> Number) -> Model {
-  var trees = List<Tree>(), nodes = List<Node>(), missing = 1
+  var trees = List<Tree>(), nodes = List<Node>(), pending = 1
   for sketch in sketches {
     number = to_number(sketch.number)
     nodes.push(
@@ -24,14 +24,14 @@ pub fn model<T>(sketches: [Sketch<T>], to_number: fn(T) -> Number) -> Model {
         :leaf(number)
       }
     )
-    missing += if sketch.feature is none { -1 } else { 1 }
-    if missing == 0 {
+    pending += if sketch.feature is none { -1 } else { 1 }
+    if pending == 0 {
       trees.push(Tree { nodes: replace(edit nodes, []) })
-      missing = 1
+      pending = 1
     }
   }
 
-  for i in 0..missing { nodes.push(:leaf(:full(Full(0.1 * F64(i + 1))))) }
+  for i in 0..pending { nodes.push(:leaf(:full(Full(0.1 * F64(i + 1))))) }
   trees.push(Tree { nodes })
   Model { features: feature_names, base: Full(0.5), trees }
 }

@@ -16,7 +16,7 @@ pub fn is_finite(half: F16) -> Bool { half.bits() % 0x8000 < finite_per_sign }
 // The conversion is exact.
 pub fn value(half: F16) -> F64 { F64(half.to_f32()) }
 
-// The finite half floats on either side of a number. One is missing beyond each end of their range.
+// The finite half floats on either side of a number. Outside their range, there's only one.
 pub data Neighbors { at_or_below: F16?, above: F16? }
 
 pub spec fn Neighbors.are_around(self, x: F64) -> Bool {

@@ -79,16 +79,16 @@ pub fn Model.is_valid(self) -> Bool {
 fn Tree.is_valid(self, feature_count: Size) -> Bool {
   claim result == @is_well_formed(feature_count)
 
-  var missing = 1
+  var pending = 1
   for at, node in @nodes {
-    invariant missing == missing_subtrees(@nodes[..at]) and missing >= 0
+    invariant pending == pending_subtrees(@nodes[..at]) and pending >= 0
     invariant is_start_of_tree(@nodes[..at], feature_count)
 
-    if missing == 0 or not node.is_valid(feature_count) { return false }
-    missing += if node is :leaf(_) { -1 } else { 1 }
+    if pending == 0 or not node.is_valid(feature_count) { return false }
+    pending += if node is :leaf(_) { -1 } else { 1 }
   }
 
-  missing == 0
+  pending == 0
 }
 
 pub fn Node.is_valid(self, feature_count: Size) -> Bool {
@@ -105,17 +105,18 @@ pub spec fn Model.is_well_formed(self) -> Bool {
 }
 
 pub spec fn Tree.is_well_formed(self, feature_count: Size) -> Bool {
-  is_start_of_tree(@nodes, feature_count) and missing_subtrees(@nodes) == 0
+  is_start_of_tree(@nodes, feature_count) and pending_subtrees(@nodes) == 0
 }
 
 // Each node is valid, and fills a place that the nodes before it left open.
 pub spec fn is_start_of_tree(nodes: [Node], feature_count: Size) -> Bool {
   every at in 0..nodes.size {
-    nodes[at].is_valid(feature_count) and missing_subtrees(nodes[..at]) > 0
+    nodes[at].is_valid(feature_count) and pending_subtrees(nodes[..at]) > 0
   }
 }
 
-pub spec fn missing_subtrees(nodes: [Node]) -> Int {
+// How many subtrees still have to follow these nodes, to complete their tree.
+pub spec fn pending_subtrees(nodes: [Node]) -> Int {
   1 + nodes.sum(node => if node is :leaf(_) { -1 } else { 1 })
 }
 

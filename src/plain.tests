@@ -36,8 +36,8 @@ pub fn predict(model: Model, sample: [F64]) -> F64 {
 
 // Of the samples that reach a split, the largest value that goes left and the smallest that goes
 // right.
-pub fn sides(nodes: [Node], at: Int, samples: [[F64; 3]]) -> (F64, F64) {
-  :split(feature, threshold, _) = nodes[at] else panic("only a split has sides")
+pub fn gap_ends(nodes: [Node], at: Int, samples: [[F64; 3]]) -> (F64, F64) {
+  :split(feature, threshold, _) = nodes[at] else panic("only a split has a gap")
   var left = -F64.infinity(), right = F64.infinity()
   for sample in samples {
     if not path(nodes, sample).has(at) { continue }

@@ -26,7 +26,7 @@ fn Step.leaf(place: u32) -> Step { Step { ..Step(0, 0.0, [place; 3]), inside_cou
 fn Step.left(self) -> u64 { @first_inside - 1 }
 fn Step.right(self) -> u64 { @first_inside + @inside_count }
 
-fn Step.set_sides(edit self, left: u64, right: u64) {
+fn Step.set_gap(edit self, left: u64, right: u64) {
   @first_inside = left + 1
   @inside_count = right - @first_inside
 }
@@ -34,7 +34,7 @@ fn Step.set_sides(edit self, left: u64, right: u64) {
 fn Step.gap(self) -> Gap { Gap { left: value_of(@left()), right: value_of(@right()) } }
 
 fn Step.narrow(edit self, key: u64) {
-  if key <= @threshold { @set_sides(key, @right()) } else { @set_sides(@left(), key) }
+  if key <= @threshold { @set_gap(key, @right()) } else { @set_gap(@left(), key) }
 }
 
 // A tree's steps and its nodes' numbers, at the same indexes as its nodes. The gaps are those of
@@ -51,7 +51,9 @@ pub type Route {
   claim every at, number in @numbers { identical(number, paths.number_at(@nodes, at)) }
   claim @depth == height(@nodes, 0)
   claim are_tight(@steps, @nodes, @seen)
-  claim every sample in @seen { training.is_sample(sample) and clear(@steps, @nodes, sample) }
+  claim every sample in @seen {
+    training.is_sample(sample) and are_clear_of(@steps, @nodes, sample)
+  }
 
 pub fn Route.new(tree: Tree) -> Route {
   proved require every node in tree.nodes { node.number().value().is_finite() }
@@ -123,7 +125,7 @@ pub fn Route.merge(edit self, other: Route) {
     invariant are_within(@steps[..at], other.steps[..at])
 
     edit merged = @steps[at]
-    merged.set_sides(max(merged.left(), step.left()), min(merged.right(), step.right()))
+    merged.set_gap(max(merged.left(), step.left()), min(merged.right(), step.right()))
   }
 }
 
@@ -167,7 +169,7 @@ pub fn Route.walk(
     spec done = min(group * lanes, count)
 
     invariant are_tight(@steps, @nodes, @seen) and are_within(@steps, old @steps)
-    invariant every i in 0..done { clear(@steps, @nodes, samples[i]) }
+    invariant every i in 0..done { are_clear_of(@steps, @nodes, samples[i]) }
 
     // A sample's leaf is added once, even if it fills several lanes.
     invariant every i in 0..done {
@@ -249,7 +251,7 @@ fn descend(
     and every lane, sample in group { can_walk(sample, nodes, walk.seen, keys, starts[lane]) }
   claim are_tight(steps, nodes, walk.seen) and are_within(steps, old steps)
   claim every lane, sample in group {
-    clear(steps, nodes, sample)
+    are_clear_of(steps, nodes, sample)
       and identical(paths.number_at(nodes, result[lane]), paths.leaf_value(nodes, sample))
   }
 
@@ -285,7 +287,7 @@ fn descend(
   // Each sample has come to a leaf.
   prove every i in 0..lanes { not paths.is_split(nodes, places[i]) }
   prove every lane, sample in group {
-    clear(steps, nodes, sample)
+    are_clear_of(steps, nodes, sample)
       and identical(paths.number_at(nodes, places[lane]), paths.leaf_value(nodes, sample))
   } by {
     path_goes_on(nodes, sample, 0, places[lane])

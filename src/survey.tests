@@ -58,7 +58,7 @@ fn expect_plain_answers(model: Model, rows: [[F64; 3]], block_size: Size) {
     for at, node in tree.nodes {
       gap = survey.gaps[index][at]
       if node is :split(_, _, _) {
-        expect (gap.left, gap.right) == plain.sides(tree.nodes, at, rows)
+        expect (gap.left, gap.right) == plain.gap_ends(tree.nodes, at, rows)
       }
     }
   }

@@ -53,17 +53,17 @@ type Parser {
 
   // These two describe the last tree.
   tree_line: Int = 0,
-  missing_subtrees: Int = 0,
+  pending_subtrees: Int = 0,
 }
   claim every name, position in @features {
     models.is_feature_name(name) and position < @features.size
   }
   claim if @base is some(base) { base.value().is_finite() }
   claim every tree in @trees { models.is_start_of_tree(tree.nodes, @features.size) }
-  claim every index in 0..@trees.size - 1 { models.missing_subtrees(@trees[index].nodes) == 0 }
-  claim @missing_subtrees >= 0
-  claim @missing_subtrees
-    == if @trees.last() is some(tree) { models.missing_subtrees(tree.nodes) } else { 0 }
+  claim every index in 0..@trees.size - 1 { models.pending_subtrees(@trees[index].nodes) == 0 }
+  claim @pending_subtrees >= 0
+  claim @pending_subtrees
+    == if @trees.last() is some(tree) { models.pending_subtrees(tree.nodes) } else { 0 }
 
 fn Parser.error(self, problem: Problem) -> Error { Error { line: @line, problem } }
 
@@ -121,19 +121,19 @@ fn Parser.begin_tree(edit self, rest: Str) {
   if not without_comment(rest).is_empty() { fail @error(:text_after_tree) }
   @trees.push(Tree { nodes: [] })
   @tree_line = @line
-  @missing_subtrees = 1
+  @pending_subtrees = 1
 }
 
 fn Parser.add_node(edit self, node: Node) {
   proved require node.is_valid(@features.size)
 
-  if @missing_subtrees == 0 { fail @error(:stray_node) }
-  @missing_subtrees += if node is :leaf(_) { -1 } else { 1 }
+  if @pending_subtrees == 0 { fail @error(:stray_node) }
+  @pending_subtrees += if node is :leaf(_) { -1 } else { 1 }
   @trees[@trees.size - 1].nodes.push(node)
 }
 
 fn Parser.check_tree_is_finished(self) {
-  if @missing_subtrees > 0 { fail Error { line: @tree_line, problem: :unfinished_tree } }
+  if @pending_subtrees > 0 { fail Error { line: @tree_line, problem: :unfinished_tree } }
 }
 
 fn Parser.finish(take self) -> Model {

@@ -53,7 +53,7 @@ spec fn Block.lacks_only(self, may_be_missing: [Bool]) -> Bool {
 
 pub type Problem =
   | syntax(csv.ErrorKind)
-  | missing_column(Text)
+  | absent_column(Text)
   | repeated_column(Text)
   | wrong_cell_count(found: Size, expected: Size)
   | bad_number(column: Text)
@@ -65,7 +65,7 @@ Error is Shown {
   fn text(self) -> Text {
     message = match @problem {
       :syntax(kind) => "{kind.message()}"
-      :missing_column(name) => "no column is named '{name}'"
+      :absent_column(name) => "no column is named '{name}'"
       :repeated_column(name) => "more than one column is named '{name}'"
       :wrong_cell_count(found, expected) =>
         "expected {expected.with_noun("cell", "cells")}, but found {found}"
@@ -153,7 +153,7 @@ fn read_header(text: Str, features: [Text]) -> Layout fails Error {
 
   var feature_columns = List<Size>()
   for name in features {
-    columns = columns_by_name.get(name) else fail Error { line: 1, problem: :missing_column(name) }
+    columns = columns_by_name.get(name) else fail Error { line: 1, problem: :absent_column(name) }
     [column] = columns else fail Error { line: 1, problem: :repeated_column(name) }
     feature_columns.push(column)
   }

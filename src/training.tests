@@ -15,7 +15,7 @@ test "quotes, spaces, blank lines, CR LF and a byte-order mark are allowed" {
 }
 
 test "a mistake in the header is reported" {
-  expect read("\na,c\n1,2") fails Error { line: 2, problem: :missing_column("b") }
+  expect read("\na,c\n1,2") fails Error { line: 2, problem: :absent_column("b") }
   expect read("a,b,a\n1,2,3") fails Error { line: 1, problem: :repeated_column("a") }
   expect read(each("", "a,b", "a,b\n\n")) fails Error { line: 1, problem: :no_samples }
 }

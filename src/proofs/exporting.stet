@@ -13,13 +13,13 @@ proof fn stays_well_formed(compact: Tree, original: Tree, gaps: [Gap], feature_c
   claim compact.is_well_formed(feature_count)
 
   halves.values_are_in_range()
-  same_missing(compact.nodes, original.nodes)
+  same_pending(compact.nodes, original.nodes)
 }
 
-proof fn same_missing(compact: [Node], original: [Node]) {
+proof fn same_pending(compact: [Node], original: [Node]) {
   require has_same_shape(compact, original)
   claim every end in 0..=compact.size {
-    models.missing_subtrees(compact[..end]) == models.missing_subtrees(original[..end])
+    models.pending_subtrees(compact[..end]) == models.pending_subtrees(original[..end])
   }
 }
 

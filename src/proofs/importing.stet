@@ -25,11 +25,11 @@ spec fn are_nodes_at(nodes: [Node], tree: SavedTree, places: [Int]) -> Bool {
   nodes.size == places.size and every at, node in nodes { is_node_at(node, tree, places[at]) }
 }
 
-// A subtree is missing for each place that's waiting.
+// A subtree is pending for each place that's waiting.
 proof fn counts_agree(nodes: [Node], tree: SavedTree, places: [Int], end: Int) {
   require is_preorder(places, tree), are_nodes_at(nodes, tree, places), 0 <= end <= nodes.size
   decreases end
-  claim models.missing_subtrees(nodes[..end]) == waiting_after(tree, places[..end]).size
+  claim models.pending_subtrees(nodes[..end]) == waiting_after(tree, places[..end]).size
 
   if end > 0 { counts_agree(nodes, tree, places, end - 1) }
 }

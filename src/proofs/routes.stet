@@ -56,7 +56,7 @@ spec fn Step.is_tight(self, nodes: [Node], at: Int, samples: [[F64]]) -> Bool {
 }
 
 // The sample isn't inside the gap.
-spec fn Step.clears(self, nodes: [Node], at: Int, sample: [F64]) -> Bool {
+spec fn Step.is_clear_of(self, nodes: [Node], at: Int, sample: [F64]) -> Bool {
   if paths.path(nodes, sample).has(at) { not (@left() < key_at(nodes, sample, at) < @right()) }
 }
 
@@ -66,8 +66,9 @@ spec fn are_tight(steps: [Step], nodes: [Node], samples: [[F64]]) -> Bool {
   }
 }
 
-spec fn clear(steps: [Step], nodes: [Node], sample: [F64]) -> Bool {
-  every at, step in steps { step.clears(nodes, at, sample) }
+// The sample is inside none of the gaps that it reaches.
+spec fn are_clear_of(steps: [Step], nodes: [Node], sample: [F64]) -> Bool {
+  every at, step in steps { step.is_clear_of(nodes, at, sample) }
 }
 
 spec fn are_within(steps: [Step], wider: [Step]) -> Bool {
@@ -90,18 +91,18 @@ proof fn gap_is_true(step: Step, nodes: [Node], at: Int, samples: [[F64]]) {
   require paths.is_split(nodes, at), paths.number_at(nodes, at).is_finite()
   require step.stands_for(nodes, at), step.is_tight(nodes, at, samples)
   require every sample in samples {
-    training.is_sample(sample) and step.clears(nodes, at, sample)
+    training.is_sample(sample) and step.is_clear_of(nodes, at, sample)
   }
 
   claim paths.is_gap(step.gap(), nodes, at, samples)
 
   keys.infinities()
-  side_is_true(step.left(), nodes, at, samples)
-  side_is_true(step.right(), nodes, at, samples)
+  end_is_true(step.left(), nodes, at, samples)
+  end_is_true(step.right(), nodes, at, samples)
   keys.keep_order(value_of(step.right()), paths.number_at(nodes, at))
 }
 
-proof fn side_is_true(key: u64, nodes: [Node], at: Int, samples: [[F64]]) {
+proof fn end_is_true(key: u64, nodes: [Node], at: Int, samples: [[F64]]) {
   require every sample in samples { training.is_sample(sample) }
   claim if key != missing_key and is_key_met(key, nodes, at, samples) {
     paths.is_met(value_of(key), nodes, at, samples)
@@ -141,7 +142,7 @@ spec fn can_walk(sample: [F64], nodes: [Node], samples: [[F64]], keys: [u64], st
 spec fn has_come_to(place: Int, steps: [Step], nodes: [Node], sample: [F64]) -> Bool {
   0 <= place < steps.size
     and paths.path(nodes, sample).has(place)
-    and every at in 0..place { steps[at].clears(nodes, at, sample) }
+    and every at in 0..place { steps[at].is_clear_of(nodes, at, sample) }
 }
 
 // A path goes on from a split to its child, with nothing in between, and ends at a leaf.
