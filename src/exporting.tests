@@ -85,10 +85,7 @@ test "an export keeps every rule" (
   }
 
   expect printed.lines().has("samples: {rows.size}, none changed sides")
-  moves = rows.map(row => (plain.predict(compact, row) - plain.predict(original, row)).abs())
-  expect exported.drift.largest == moves.max()
-  expect exported.drift.worst_sample == moves.find(exported.drift.largest)
-  expect exported.drift.mean == min(moves.sum() / F64(rows.size), exported.drift.largest)
+  expect exported.drift == plain.drift(original, compact, rows)
 }
 
 fn plain_rounding(nodes: [Node], at: Int, rows: [[F64; 3]]) -> F64? {

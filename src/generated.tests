@@ -1,6 +1,8 @@
-// Builds valid models from the plain values that a test generates.
+// Builds valid models and samples, from the plain values that a test generates or at random.
 
+import arrays
 import half { F16 }
+import random
 import ./halves
 import ./models { Full, Model, Node, Number, Side, Tree }
 import ./training { Block, Samples }
@@ -67,6 +69,8 @@ pub fn rows(cells: [[Crowded?; 3]]) -> List<[F64; 3]> {
 
 fn value_in(cell: Crowded?) -> F64 { cell?.value() else F64.nan() }
 
+pub type BlockSize = Int where 1 <= it <= 20
+
 pub fn samples(values: [[F64; 3]], block_size: Size) -> Samples {
   var blocks = List<Block>()
   for chunk in values.chunks(block_size) {
@@ -74,4 +78,17 @@ pub fn samples(values: [[F64; 3]], block_size: Size) -> Samples {
   }
 
   Samples { width: 3, blocks: blocks + [Block {}] }
+}
+
+// A model and rows that are larger than generated ones, with each number drawn from `low` to
+// `low + spread`. About half of the nodes are splits.
+pub fn random_case(seed: Int, low: F64, spread: F64) -> (Model, List<[F64; 3]>) {
+  var rng = random.new(seed)
+  sketches = List.filled_by(60, _ => Sketch {
+    feature: Feature.of(rng.below(6)),
+    number: low + spread * rng.float(),
+  })
+
+  values = List.filled_by(700, _ => arrays.map([low; 3], least => least + spread * rng.float()))
+  (model(sketches, x => :full(Full(x))), values)
 }

@@ -1,7 +1,5 @@
-import random
-import ./generated { Crowded, Sketch }
+import ./generated { BlockSize, Crowded, Sketch }
 import ./exporting
-import ./models { Full }
 import ./plain
 import ./text_format
 import ./training
@@ -12,6 +10,7 @@ fn measure_texts(original_text: Str, compact_text: Str, csv_text: Str) -> Holdou
   measure(original, text_format.parse(compact_text), samples)
 }
 
+// A tree of one split.
 fn stump(threshold: F64, left: F64, right: F64) -> Text {
   "tree\nsplit a <= {threshold}\nleaf {left}\nleaf {right}\n"
 }
@@ -56,14 +55,9 @@ fn expect_plain_answers(
   held_out = measure(original, compact, generated.samples(rows, block_size))
   expect held_out.changed_sides
     == rows.count(row => plain.leaves(compact, row) != plain.leaves(original, row))
-  moves = rows.map(row => (plain.predict(compact, row) - plain.predict(original, row)).abs())
-  expect held_out.drift.samples == rows.size and held_out.drift.largest == moves.max()
-  expect held_out.drift.worst_sample == moves.find(held_out.drift.largest)
-  expect held_out.drift.mean == min(moves.sum() / F64(rows.size), held_out.drift.largest)
+  expect held_out.drift == plain.drift(original, compact, rows)
   held_out.changed_sides
 }
-
-type BlockSize = Int where 1 <= it <= 20
 
 test "matches the plain version" (
   sketches: List<Sketch<Crowded>>,
@@ -76,17 +70,8 @@ test "matches the plain version" (
   _ = expect_plain_answers(original, generated.rows([trained_on]), rows, block_size)
 }
 
-fn near_2048(edit rng: random.Rng) -> F64 { 2048.0 + 20.0 * rng.float() }
-
 // Few generated rows change sides. Here the half floats are 2 apart, so many do.
 test "matches the plain version on many rows that change sides" {
-  var rng = random.new(each(1, 2, 3))
-  sketches = List.filled_by(60, _ => Sketch {
-    feature: generated.Feature.of(rng.below(6)),
-    number: near_2048(edit rng),
-  })
-
-  rows = List.filled_by(700, _ => [near_2048(edit rng), near_2048(edit rng), near_2048(edit rng)])
-  original = generated.model(sketches, x => :full(Full(x)))
+  (original, rows) = generated.random_case(seed: each(1, 2, 3), low: 2048.0, spread: 20.0)
   expect 50 < expect_plain_answers(original, rows[..3], rows, 19) < 650
 }

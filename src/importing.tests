@@ -87,7 +87,7 @@ fn grown(edit rng: random.Rng, split_count: Size) -> SavedTree {
   tree
 }
 
-// Follows the ticket's words.
+// Walks the trainer's tree as README.md describes it, under "A trainer's saved model".
 fn plain_leaf(tree: SavedTree, row: [F64]) -> F64 {
   var place = if tree.leaves.size == 1 { -1 } else { 0 }
   while place >= 0 {

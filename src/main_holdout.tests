@@ -168,7 +168,7 @@ test "a report names each kind of full-precision node, before the held-out lines
   })
 }
 
-const stump = "feature x\ntree\nsplit x <= 0.5\nleaf 1\nleaf 0.3\n"
+const one_split_model = "feature x\ntree\nsplit x <= 0.5\nleaf 1\nleaf 0.3\n"
 
 test "a held-out prediction moves with its leaf, though no row changed sides" with scenarios {
   report = """
@@ -184,7 +184,7 @@ test "a held-out prediction moves with its leaf, though no row changed sides" wi
     held-out prediction change: largest 0.0000488281250000111 (sample 2), mean 0.00002441406250000555
 
     """
-  with_tool(() => expect_held_out(stump, "x\n0\n", "x\n0.5\n7\n-1\n9\n", report, added))
+  with_tool(() => expect_held_out(one_split_model, "x\n0\n", "x\n0.5\n7\n-1\n9\n", report, added))
 }
 
 test "three rows that each move by 0.1 have the mean 0.1" with scenarios {
@@ -209,7 +209,7 @@ test "three rows that each move by 0.1 have the mean 0.1" with scenarios {
 test "a held-out file that's refused or can't be read is named, and nothing is saved"
     with scenarios {
   with_tool(() => {
-    write_file("model", stump)
+    write_file("model", one_split_model)
     write_file("csv", "x\n0\n1\n")
     write_file("holes", "x\n0.25\nNA\n")
     write_file("empty", "x\n")

@@ -1,5 +1,6 @@
 // Slow and obvious versions, written from the spec, that the tests compare the program with.
 
+import ./drifting { Drift }
 import ./models { Model, Node }
 
 // The indexes of the nodes that the sample visits, from the root to a leaf.
@@ -32,6 +33,18 @@ pub fn predict(model: Model, sample: [F64]) -> F64 {
   }
 
   total
+}
+
+// How far the samples' predictions moved.
+pub fn drift(original: Model, compact: Model, samples: [[F64; 3]]) -> Drift {
+  moves = samples.map(sample => (predict(compact, sample) - predict(original, sample)).abs())
+  largest = moves.max() else panic("there's a sample")
+  Drift {
+    samples: samples.size,
+    largest,
+    worst_sample: moves.find(largest) else panic("the largest move is one of the moves"),
+    mean: min(moves.sum() / F64(samples.size), largest),
+  }
 }
 
 // Of the samples that reach a split, the largest value that goes left and the smallest that goes

@@ -1,5 +1,5 @@
 const header = "feature_names=a b\n"
-const stump = "Tree=0\nnum_leaves=1\nleaf_value=7\n"
+const lone_leaf = "Tree=0\nnum_leaves=1\nleaf_value=7\n"
 
 const tree_lines: List<Text> = [
   "num_leaves=3",
@@ -12,7 +12,9 @@ const tree_lines: List<Text> = [
 ]
 
 // The tree with these lines is the file's second.
-fn file_with(lines: [Text]) -> Text { "{header}{stump}Tree=1\n{lines.join("\n")}\nend of trees\n" }
+fn file_with(lines: [Text]) -> Text {
+  "{header}{lone_leaf}Tree=1\n{lines.join("\n")}\nend of trees\n"
+}
 
 // Puts the line in place of the one with its key.
 fn changed(line: Str) -> Text {
@@ -49,15 +51,15 @@ test "the keys may come in any order, with either line end and extra spaces" {
 
 test "other keys and lines, and all after the end, are ignored, whatever their bytes" {
   noise: List<u8> = concat(["thresholds=1\nthreshold\nTree\nx=1\nx=1\nis_linear=0\n", [0xff, '\n']])
-  start = concat([noise, "num_tree_per_iteration=1\nnum_leaves=31\n", header, stump, noise])
+  start = concat([noise, "num_tree_per_iteration=1\nnum_leaves=31\n", header, lone_leaf, noise])
   after = concat(["end of trees\naverage_output\nTree=2\nend of trees\n", header, noise])
   expect parse(concat([start, "Tree=1\n", tree_lines.join("\n"), "\n", after])) == usual_model()
 }
 
 test "a tree of one leaf may have the splits' lists, if they're empty" {
   key = each("split_feature", "threshold", "decision_type", "left_child", "right_child")
-  expect parse("{header}{stump}{key}=\nend of trees").trees == [usual_model().trees[0]]
-  expect refusal("{header}{stump}{key}=0\nend of trees")
+  expect parse("{header}{lone_leaf}{key}=\nend of trees").trees == [usual_model().trees[0]]
+  expect refusal("{header}{lone_leaf}{key}=0\nend of trees")
     == "tree 1: '{key}' needs 0 entries, but has 1"
 }
 
@@ -114,7 +116,7 @@ type Count { key: CountKey, scores: Int where 0 <= it <= 3, section: Int where 0
 test "a model is read only if all that it says of its scores is that a row gets one" (
   counts: List<Count>,
 ) {
-  var sections: List<Text> = [header, stump, "Tree=1\n{tree_lines.join("\n")}\n"]
+  var sections: List<Text> = [header, lone_leaf, "Tree=1\n{tree_lines.join("\n")}\n"]
   for count in counts {
     sections[count.section].add("{count.key.name}={count.scores}\n")
   }
@@ -130,13 +132,13 @@ test "a model is read only if all that it says of its scores is that a row gets 
 }
 
 test "the features are listed once, before the trees, and follow our rules" {
-  rest = "{stump}end of trees"
+  rest = "{lone_leaf}end of trees"
   expect parse("feature_names=é a=b #c <=\n{rest}").features == ["é", "a=b", "#c", "<="]
   expect parse("feature_names=\n{rest}").features.is_empty()
   expect refusal(rest) == "'feature_names' is absent"
   expect refusal(header + header + rest) == "'feature_names' is repeated"
   expect refusal("feature_names=a b a\n{rest}") == "'feature_names' lists 'a' more than once"
-  expect refusal(header + stump + header + rest.replace("Tree=0", "Tree=1"))
+  expect refusal(header + lone_leaf + header + rest.replace("Tree=0", "Tree=1"))
     == "tree 1: 'feature_names' belongs before the first tree"
   expect refusal(concat(["feature_names=a b", [each(0x09, 0x1b, 0xff)], "c\n", rest]))
     == "'feature_names' needs a UTF-8 name with no control character as entry 2"
@@ -145,7 +147,7 @@ test "the features are listed once, before the trees, and follow our rules" {
 test "the first tree's line that's out of place is named, even if the tree's keys are still there" {
   line = each("", " Tree=1", "Tree=", "Tree=x", "Tree=0", "Tree=2", "Tree=-1", "Tree=1 2")
   keys = "num_leaves=1\nleaf_value=7\n"
-  expect refusal("{header}{stump}{line}\n{keys}Tree=2\n{keys}end of trees")
+  expect refusal("{header}{lone_leaf}{line}\n{keys}Tree=2\n{keys}end of trees")
     == "'Tree=1' has to be the next line that begins with 'Tree='"
 }
 
@@ -197,5 +199,5 @@ test "a file is read only with every tree, once and in order" (
 test "a file that's cut short anywhere, or has no trees, is refused" {
   file = file_with(tree_lines).trim_end()
   for size in 0..file.size { expect refusal(file[..size]) == "'end of trees' is absent" }
-  expect refusal("{header}end of trees\n{stump}") == "'Tree=0' is absent"
+  expect refusal("{header}end of trees\n{lone_leaf}") == "'Tree=0' is absent"
 }

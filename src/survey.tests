@@ -1,6 +1,4 @@
-import random
-import ./generated { Crowded, Sketch }
-import ./models { Full }
+import ./generated { BlockSize, Crowded, Sketch }
 import ./plain
 import ./text_format
 import ./training { Block }
@@ -64,8 +62,6 @@ fn expect_plain_answers(model: Model, rows: [[F64; 3]], block_size: Size) {
   }
 }
 
-type BlockSize = Int where 1 <= it <= 20
-
 test "matches the plain version" (
   sketches: List<Sketch<Crowded>>,
   cells: List<[Crowded?; 3]>,
@@ -77,14 +73,8 @@ test "matches the plain version" (
 
 // Generated lists are too short to give each part of the work several blocks.
 test "matches the plain version on many blocks" {
-  var rng = random.new(each(1, 2, 3))
-  sketches = List.filled_by(60, _ => Sketch {
-    feature: generated.Feature.of(rng.below(6)),
-    number: rng.float(),
-  })
-
-  rows = List.filled_by(700, _ => [rng.float(), rng.float(), rng.float()])
-  expect_plain_answers(generated.model(sketches, x => :full(Full(x))), rows, 19)
+  (model, rows) = generated.random_case(seed: each(1, 2, 3), low: 0.0, spread: 1.0)
+  expect_plain_answers(model, rows, 19)
 }
 
 test "0 and -0 are the same value" {
