@@ -116,96 +116,121 @@ def added_up(numbers):
     return functools.reduce(operator.add, numbers, 0.0)
 
 
+# Checks a report's two lines on some rows, which were written `copies` times. Returns how many changed sides.
+def check_figures(lines, prefix, trees, compact_trees, rows, copies=1):
+    def predict(model, leaves):
+        return added_up(tree[at].number for tree, at in zip(model, leaves))
+
+    pairs = list(zip(leaves_reached(trees, rows), leaves_reached(compact_trees, rows)))
+    changed = sum(old != new for old, new in pairs) * copies
+    changes = [abs(predict(compact_trees, new) - predict(trees, old)) for old, new in pairs] * copies
+    counts, drift = lines
+    assert counts == f"{prefix}samples: {len(changes)}, {changed or 'none'} changed sides"
+    if any(changes):
+        figures = re.fullmatch(rf"{prefix}prediction change: largest (\S+) \(sample (\d+)\), mean (\S+)", drift)
+        mean = min(added_up(changes) / len(changes), max(changes))
+        expected = [max(changes), changes.index(max(changes)) + 1, mean]
+        assert list(map(float, figures.groups())) == expected
+    else:
+        assert drift == f"{prefix}prediction change: none"
+    return changed
+
+
 # Repeats the last export, whose report is given, with held-out rows whose columns are reversed. Returns how
 # many changed sides.
 def check_held_out(names, trees, report, rows, copies=1):
     write_csv("held", names[::-1], [row[::-1] for row in rows], copies)
     longer = run("export", "model", "csv", "measured", "--holdout", "held")
     assert longer.startswith(report) and open("measured", "rb").read() == open("out", "rb").read()
+    return check_figures(longer[len(report) :].splitlines(), "held-out ", trees, read_back()[1], rows, copies)
 
-    def predict(model, leaves):
-        return added_up(tree[at].number for tree, at in zip(model, leaves))
 
-    compact = read_back()[1]
-    pairs = list(zip(leaves_reached(trees, rows), leaves_reached(compact, rows)))
-    changed = sum(old != new for old, new in pairs) * copies
-    changes = [abs(predict(compact, new) - predict(trees, old)) for old, new in pairs] * copies
-    counts, drift = longer[len(report) :].splitlines()
-    assert counts == f"held-out samples: {len(changes)}, {changed or 'none'} changed sides"
-    if any(changes):
-        figures = re.fullmatch(r"held-out prediction change: largest (\S+) \(sample (\d+)\), mean (\S+)", drift)
-        mean = min(added_up(changes) / len(changes), max(changes))
-        expected = [max(changes), changes.index(max(changes)) + 1, mean]
-        assert list(map(float, figures.groups())) == expected
-    else:
-        assert drift == "held-out prediction change: none"
-    return changed
+# Checks a threshold against the values that reach its split. Returns whether any half float fits.
+def check_threshold(old, new, values):
+    low = max((value for value in values if value <= old), default=-math.inf)
+    high = min((value for value in values if value > old), default=math.inf)
+    fitting = HALVES[bisect.bisect_left(HALVES, low) : bisect.bisect_left(HALVES, high)]
+    if not fitting:
+        assert new == old
+        return False
+
+    above = bisect.bisect(fitting, old)
+    neighbors = fitting[max(above - 1, 0) : above + 1]
+    assert new in neighbors and abs(new - old) == min(abs(x - old) for x in neighbors)
+    return True
+
+
+# Checks how each of a tree's nodes was rounded. Returns the indexes of those that keep full precision.
+def check_nodes(tree, compact_tree, rows):
+    assert len(compact_tree) == len(tree)
+    waiting, kept = [rows], []
+    for at, (node, compact) in enumerate(zip(tree, compact_tree)):
+        reaching = waiting.pop()
+        assert (compact.feature, compact.side) == (node.feature, node.side)
+        if node.feature is None:
+            assert compact.number == struct.unpack("<e", struct.pack("<e", node.number))[0]
+            continue
+
+        assert all(goes_left(node, row) == goes_left(compact, row) for row in reaching)
+        waiting.append([row for row in reaching if not goes_left(node, row)])
+        waiting.append([row for row in reaching if goes_left(node, row)])
+        values = [row[node.feature] for row in reaching if not math.isnan(row[node.feature])]
+        if not check_threshold(node.number, compact.number, values):
+            kept.append(at)
+    return kept
+
+
+# Checks the last export's file and its report.
+def check_export(names, trees, report, rows):
+    compact_names, compact_trees = read_back()
+    assert compact_names == names and len(compact_trees) == len(trees)
+    kept = [
+        (str(index + 1), str(at + 1))
+        for index, tree in enumerate(trees)
+        for at in check_nodes(tree, compact_trees[index], rows)
+    ]
+    assert kept and re.findall(r"^tree (\d+), node (\d+):", report, re.M) == kept
+    assert check_figures(report.splitlines()[-3:-1], "", trees, compact_trees, rows) == 0
+
+
+# How each feature's values and thresholds are drawn.
+DRAWS = [
+    lambda: rng.gauss(0, 1),
+    lambda: rng.randrange(5),
+    lambda: rng.gauss(0, 1e-6),
+    lambda: rng.gauss(0, 6e4),
+    lambda: 1_700_000_000 + rng.randrange(99) / 2,
+]
+
+
+def random_rows(count):
+    return [[draw() for draw in DRAWS] for _ in range(count)]
+
+
+# Only the first three features may be missing, as `with_side` allows.
+def with_missing_values(row):
+    return [math.nan if rng.random() < 0.3 else value for value in row[:3]] + row[3:]
+
+
+# Returns trees, training samples and held-out rows.
+def random_case(has_missing):
+    rows = random_rows(10_000)
+    trees = [random_tree(7, lambda feature: DRAWS[feature](), len(DRAWS)) for _ in range(30)]
+    if not has_missing:
+        return trees, rows, random_rows(4000)
+
+    trees = [list(map(with_side, tree)) for tree in trees]
+
+    # The first blocks of rows have no missing value, and so take the walk's other branch.
+    rows[6000:] = map(with_missing_values, rows[6000:])
+    return trees, rows, list(map(with_missing_values, random_rows(4000)))
 
 
 def check_against_plain_version(has_missing):
-    draws = [
-        lambda: rng.gauss(0, 1),
-        lambda: rng.randrange(5),
-        lambda: rng.gauss(0, 1e-6),
-        lambda: rng.gauss(0, 6e4),
-        lambda: 1_700_000_000 + rng.randrange(99) / 2,
-    ]
-    names = [f"f{i}" for i in range(len(draws))]
-    rows = [[draw() for draw in draws] for _ in range(10_000)]
-    trees = [random_tree(7, lambda feature: draws[feature](), len(draws)) for _ in range(30)]
-    if has_missing:
-        trees = [list(map(with_side, tree)) for tree in trees]
-
-        # The first blocks of rows have no missing value, and so take the walk's other branch.
-        for row in rows[6000:]:
-            row[:3] = [math.nan if rng.random() < 0.3 else value for value in row[:3]]
-
+    names = [f"f{i}" for i in range(len(DRAWS))]
+    trees, rows, held = random_case(has_missing)
     report = export(names, trees, rows)
-    compact_names, compact_trees = read_back()
-    assert compact_names == names and list(map(len, compact_trees)) == list(map(len, trees))
-
-    before, after, kept = [0.0] * len(rows), [0.0] * len(rows), []
-    for index, (tree, compact) in enumerate(zip(trees, compact_trees)):
-        waiting = [range(len(rows))]
-        for at, (node, compact_node) in enumerate(zip(tree, compact)):
-            feature, old, new = node.feature, node.number, compact_node.number
-            reaching = waiting.pop()
-            assert (compact_node.feature, compact_node.side) == (feature, node.side)
-            if feature is None:
-                assert new == struct.unpack("<e", struct.pack("<e", old))[0]
-                for i in reaching:
-                    before[i] += old
-                    after[i] += new
-                continue
-
-            assert all(goes_left(node, rows[i]) == goes_left(compact_node, rows[i]) for i in reaching)
-            left = [i for i in reaching if goes_left(node, rows[i])]
-            right = [i for i in reaching if not goes_left(node, rows[i])]
-            waiting += [right, left]
-            low = max((rows[i][feature] for i in left if not math.isnan(rows[i][feature])), default=-math.inf)
-            high = min((rows[i][feature] for i in right if not math.isnan(rows[i][feature])), default=math.inf)
-            fitting = HALVES[bisect.bisect_left(HALVES, low) : bisect.bisect_left(HALVES, high)]
-            if fitting:
-                above = bisect.bisect(fitting, old)
-                neighbors = fitting[max(above - 1, 0) : above + 1]
-                assert new in neighbors and abs(new - old) == min(abs(x - old) for x in neighbors)
-            else:
-                assert new == old
-                kept.append((str(index + 1), str(at + 1)))
-
-    assert kept and re.findall(r"^tree (\d+), node (\d+):", report, re.M) == kept
-    changes = [abs(new - old) for old, new in zip(before, after)]
-    largest, worst, mean = re.search(r"largest (\S+) \(sample (\d+)\), mean (\S+)", report).groups()
-    assert float(largest) == max(changes) and int(worst) == changes.index(max(changes)) + 1
-
-    # Newer versions of Python round a sum differently.
-    assert math.isclose(float(mean), sum(changes) / len(changes), rel_tol=1e-11)
-
-    held = [[draw() for draw in draws] for _ in range(4000)]
-    if has_missing:
-        for row in held:
-            row[:3] = [math.nan if rng.random() < 0.3 else value for value in row[:3]]
-
+    check_export(names, trees, report, rows)
     assert check_held_out(names, trees, report, held) > 0
     assert check_held_out(names, trees, report, rows[-1000:]) == 0
 
