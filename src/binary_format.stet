@@ -19,7 +19,7 @@ const signature: [u8] = "HTR"
 pub const header_size = 4
 const checksum_size = 4
 
-type Version = u8 where 1 <= it <= 2
+pub type Version = u8 where 1 <= it <= 2
 
 pub table Damage | message: Str {
   not_a_model    | "this isn't a compact model, or is from another version"
@@ -69,11 +69,10 @@ fn version_of(model: Model) -> Version {
   if names_a_side { 2 } else { 1 }
 }
 
-// Whether these bytes begin as a compact file does, of a version that we know.
-pub fn has_header(file: [u8]) -> Bool {
-  file.size >= header_size
-    and file.starts_with(signature)
-    and Version.of(file[signature.size]) is not none
+// The version in the header, or none if these bytes don't begin as a compact file that we know.
+pub fn version_in(file: [u8]) -> Version? {
+  if file.size < header_size or not file.starts_with(signature) { return none }
+  Version.of(file[signature.size])
 }
 
 // The file begins with a known header, and ends with the checksum of all that's before that.
@@ -106,8 +105,7 @@ fn unseal(file: [u8]) -> (Version, [u8]) fails Damage {
   claim succeeds == has_seal(file)
   claim if succeeds { is_sealed(file, result.0, result.1) }
 
-  if file.size < header_size or not file.starts_with(signature) { fail :not_a_model }
-  version = Version.of(file[signature.size]) else fail :not_a_model
+  version = version_in(file) else fail :not_a_model
   end = file.size - checksum_size
   if end < header_size { fail :bad_checksum }
   if file.load_le32(end) != crc.crc32(0, file[..end]) { fail :bad_checksum }

@@ -182,7 +182,7 @@ fn check_is_replaceable(out: Path) {
 
   var start = [u8(0); binary_format.header_size]
   size = io.open(out).read_at(0, edit start)
-  if size > 0 and not binary_format.has_header(start[..size]) { fail Occupied { path: out } }
+  if size > 0 and binary_format.version_in(start[..size]) is none { fail Occupied { path: out } }
 }
 
 fn measure_held_out(path: Path, original: Model, compact: Model) -> Holdout {
