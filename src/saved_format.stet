@@ -55,28 +55,38 @@ pub fn parse(file: [u8]) -> SavedModel fails Error {
   end = lines.find_where(line => line == "end of trees")
     else fail Error { tree: none, name: "end of trees", problem: :absent }
 
-  parts = lines[..end].split_where(line => line.starts_with("Tree="))
-  header = Section { tree: none, lines: parts[0] }
+  (header, tree_texts) = cut_into_trees(lines[..end])
   header.check_is_supported()
   features = header.feature_names()
 
   // This comes before the trees are read, since one that has lost its line joins the one above.
-  check_tree_numbers(lines[..end])
+  for index, text in tree_texts {
+    if text.number != index { fail header.error("Tree={index}", :not_next) }
+  }
+
   var trees = List<SavedTree>()
-  for index, part in parts[1..] {
-    trees.push(Section { tree: index, lines: part }.saved_tree(features.size))
+  for index, text in tree_texts {
+    trees.push(Section { tree: index, lines: text.lines }.saved_tree(features.size))
   }
 
   if trees.is_empty() { fail header.error("Tree=0", :absent) }
   SavedModel { features, trees }
 }
 
-fn check_tree_numbers(lines: [[u8]]) fails Error {
-  for index, number in lines.filter_map(line => line.strip_prefix("Tree=")) {
-    if number.trim().to_int() != index {
-      fail Error { tree: none, name: "Tree={index}", problem: :not_next }
-    }
+// The number on a tree's `Tree=` line, if that's an integer, and the lines below it.
+type TreeText { number: Int?, lines: [[u8]] }
+
+// Returns the lines before the first tree, and then each tree's.
+fn cut_into_trees(lines: [[u8]]) -> (Section, List<TreeText>) {
+  var trees = List<TreeText>(), end = lines.size
+  for at, line in reverse lines {
+    number = line.strip_prefix("Tree=") else continue
+    trees.push(TreeText { number: number.trim().to_int(), lines: lines[at + 1..end] })
+    end = at
   }
+
+  trees.reverse()
+  (Section { tree: none, lines: lines[..end] }, trees)
 }
 
 // The lines of one tree, or those before the first.
