@@ -37,6 +37,13 @@ fn Step.narrow(edit self, key: u64) {
   if key <= @threshold { @set_gap(key, @right()) } else { @set_gap(@left(), key) }
 }
 
+// The child that a sample with this key goes to. The sum is its index in `next`: 0 if the key is at
+// most the threshold, 1 if it's above, and 2 if it's `missing_key`, since that's above every
+// threshold and so passes both tests. A caller that has no such key can skip the second test.
+inline fn Step.child(self, key: u64, has_missing: Bool = true) -> u32 {
+  @next[Int(key > @threshold) + Int(has_missing and key == missing_key)]
+}
+
 // A tree's steps and its nodes' numbers, at the same indexes as its nodes. The gaps are those of
 // the samples in `seen`.
 pub type Route {
@@ -214,14 +221,9 @@ pub fn Route.leaf(self, keys: [u64], start: Size, sample: ProofOnly<List<F64>>) 
     invariant place < @nodes.size and paths.path(@nodes, sample).has(place)
     invariant height(@nodes, place) <= @depth - level
 
-    proof path_goes_on(@nodes, sample, 0, place)
-    proof if paths.is_split(@nodes, place) and not paths.value_at(@nodes, sample, place).is_nan() {
-      keep_order(paths.value_at(@nodes, sample, place), paths.number_at(@nodes, place))
-    }
-
+    proof child_follows_path(@steps[place], @nodes, place, sample)
     step = @steps[place]
-    key = keys[start + step.feature]
-    next = step.next[Int(key > step.threshold) + Int(key == missing_key)]
+    next = step.child(keys[start + step.feature])
     if next == place { break }
     place = next
   }
@@ -315,14 +317,10 @@ inline fn advance(
     == if paths.is_split(nodes, place) { paths.child(nodes, sample, place) } else { Int(place) }
   claim has_come_to(result, steps, nodes, sample)
 
-  proof path_goes_on(nodes, sample, 0, place)
-  proof if paths.is_split(nodes, place) and not paths.value_at(nodes, sample, place).is_nan() {
-    keep_order(paths.value_at(nodes, sample, place), paths.number_at(nodes, place))
-  }
-
+  proof child_follows_path(steps[place], nodes, place, sample)
   edit step = steps[place]
   key = keys[start + step.feature]
   if key -% step.first_inside < step.inside_count { step.narrow(key) }
 
-  step.next[Int(key > step.threshold) + Int(has_missing and key == missing_key)]
+  step.child(key, has_missing)
 }

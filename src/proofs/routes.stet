@@ -145,6 +145,24 @@ spec fn has_come_to(place: Int, steps: [Step], nodes: [Node], sample: [F64]) -> 
     and every at in 0..place { steps[at].is_clear_of(nodes, at, sample) }
 }
 
+// A split's step sends a sample to the very next node on its path.
+proof fn child_follows_path(step: Step, nodes: [Node], at: Int, sample: [F64]) {
+  require step.stands_for(nodes, at), paths.path(nodes, sample).has(at)
+
+  spec child = paths.child(nodes, sample, at)
+
+  claim if paths.is_split(nodes, at) and paths.number_at(nodes, at).is_finite() {
+    step.child(key_at(nodes, sample, at)) == child
+      and paths.path(nodes, sample).has(child)
+      and every other in paths.path(nodes, sample) { other <= at or other >= child }
+  }
+
+  path_goes_on(nodes, sample, 0, at)
+  if not paths.value_at(nodes, sample, at).is_nan() and paths.number_at(nodes, at).is_finite() {
+    keep_order(paths.value_at(nodes, sample, at), paths.number_at(nodes, at))
+  }
+}
+
 // A path goes on from a split to its child, with nothing in between, and ends at a leaf.
 proof fn path_goes_on(nodes: [Node], sample: [F64], from: Int, at: Int) {
   decreases nodes.size - from
