@@ -3,7 +3,7 @@
 import ./drifting { Drift }
 import ./exporting { Export }
 import ./holdout { Holdout }
-import ./models { Node, Tree }
+import ./models { Node, Number, Tree }
 import ./rounding { Gap }
 import ./text_format
 
@@ -37,9 +37,7 @@ spec fn names_full_nodes(report: [u8], index: Int, nodes: [Node]) -> Bool {
 }
 
 fn summary(exported: Export, held_out: Holdout?) -> Text {
-  splits = Tally(exported.model.trees, of_leaves: false)
-  leaves = Tally(exported.model.trees, of_leaves: true)
-  var out = "splits: {splits}\nleaves: {leaves}\n"
+  var out = node_lines(exported.model.trees)
   out.add(sample_lines("", exported.drift, changed_sides: 0))
   out.add("file: {exported.file.size} bytes\n")
   if held_out is some(rows) {
@@ -49,25 +47,31 @@ fn summary(exported: Export, held_out: Holdout?) -> Text {
   out
 }
 
+fn node_lines(trees: [Tree]) -> Text {
+  var splits = Tally {}, leaves = Tally {}
+  for tree in trees {
+    for node in tree.nodes {
+      match node {
+        :split(_, threshold, _) => splits.add(threshold)
+        :leaf(value) => leaves.add(value)
+      }
+    }
+  }
+
+  "splits: {splits}\nleaves: {leaves}\n"
+}
+
 fn sample_lines(prefix: Str, drift: Drift, changed_sides: Size) -> Text {
   count = if changed_sides == 0 { "none" } else { "{changed_sides}" }
   "{prefix}samples: {drift.samples}, {count} changed sides\n{prefix}prediction change: {drift}\n"
 }
 
-type Tally { half: Int, full: Int }
+type Tally { half: Int = 0, full: Int = 0 }
 
-fn Tally.new(trees: [Tree], of_leaves: Bool) -> Tally {
-  Tally {
-    half: trees.sum(
-      tree => tree.nodes.count(
-        node => (node is :leaf(_)) == of_leaves and node.number() is :half(_)
-      )
-    ),
-    full: trees.sum(
-      tree => tree.nodes.count(
-        node => (node is :leaf(_)) == of_leaves and node.number() is :full(_)
-      )
-    ),
+fn Tally.add(edit self, number: Number) {
+  match number {
+    :half(_) => @half += 1
+    :full(_) => @full += 1
   }
 }
 
