@@ -9,6 +9,7 @@ import ./exporting
 import ./holdout { Holdout }
 import ./importing
 import ./models { Model }
+import ./output
 import ./report
 import ./saved_format
 import ./text_format
@@ -34,17 +35,6 @@ ExportOptions is cli.Cli { holdout as "--holdout FILE" }
 // An input that was read, but can't be used.
 data Refusal { path: Path, reason: Text }
 
-// An OUT that holds something other than a compact model.
-data Occupied { path: Path }
-
-table Clash | message: LogLine {
-  input     | "OUT is one of the inputs"
-  report    | "OUT is standard output, where the report goes"
-}
-
-fn standard_output() -> Path { "/dev/stdout" }
-fn nowhere() -> Path { "/dev/null" }
-
 // The only write is `export`'s, which replaces a file all at once.
 claim never uses files except [files.read, io.save]
 claim never uses io.save except [export]
@@ -54,11 +44,7 @@ fn main() -> u8 {
   run(options.command) catch failure {
     return match failure {
       Refusal(e) => io.report(1, "halftree: {e.path}: {system.unquoted_line(e.reason)}")
-      Clash(clash) => cli.report(cli.invalid("halftree", clash.message))
-      Occupied(e) => io.report(
-        2,
-        "halftree: {e.path}: OUT exists and isn't a compact model, so it's left as it is",
-      )
+      output.Error(e) => e.report()
       io.Error(e) => io.report(2, "halftree: {e}")
     }
   }
@@ -88,29 +74,13 @@ fn export(model_path: Path, csv_path: Path, out: Path, holdout_path: Path?) {
   // Nothing is saved but to OUT, once it's known to be none of the inputs.
   claim before io.save(path, _, _) {
     path == out
-      and io.is_same_file(out, model_path) returned false
-      and io.is_same_file(out, csv_path) returned false
-      and if holdout_path is some(input) { io.is_same_file(out, input) returned false }
+      and output.is_apart_from(out, model_path)
+      and output.is_apart_from(out, csv_path)
+      and if holdout_path is some(input) { output.is_apart_from(out, input) }
   }
 
-  // Nothing is overwritten but an empty file or a compact model.
-  claim before io.save(path, _, _) {
-    last io.stat(path) returned none
-      or io.is_same_file(path, nowhere()) returned true
-      or every contents: List<u8> {
-        if io.holds(path.display(), contents) {
-          contents.is_empty()
-            or contents.starts_with("HTR\u{1}")
-            or contents.starts_with("HTR\u{2}")
-        }
-      }
-  }
-
-  // The model and the report never go to one place, unless both are thrown away.
-  claim before io.save(path, _, _) {
-    io.is_same_file(path, standard_output()) returned false
-      or io.is_same_file(path, nowhere()) returned true
-  }
+  claim before io.save(path, _, _) { output.is_replaceable(path) }
+  claim before io.save(path, _, _) { output.is_apart_from_report(path) }
 
   // What's saved is the export of the model and the training samples that were read. So held-out
   // rows have no part in it.
@@ -152,13 +122,10 @@ fn export(model_path: Path, csv_path: Path, out: Path, holdout_path: Path?) {
       }
   }
 
-  if io.is_same_file(out, model_path) or io.is_same_file(out, csv_path) { fail Clash.input }
-  if holdout_path is some(path) and io.is_same_file(out, path) { fail Clash.input }
-  if io.is_same_file(out, standard_output()) and not io.is_same_file(out, nowhere()) {
-    fail Clash.report
-  }
+  var inputs: List<Path> = [model_path, csv_path]
+  if holdout_path is some(path) { inputs.push(path) }
+  output.check(out, inputs, report: output.standard_output())
 
-  check_is_replaceable(out)
   model = read_model(model_path)
   exported = exporting.export(model, read_samples(csv_path, model)) catch drifting.Overflow(e) {
     fail Refusal { path: model_path, reason: "{e}" }
@@ -166,23 +133,10 @@ fn export(model_path: Path, csv_path: Path, out: Path, holdout_path: Path?) {
 
   held_out = holdout_path.map(path => measure_held_out(path, model, exported.model))
 
-  // An export can take long, and OUT may have changed meanwhile.
-  check_is_replaceable(out)
+  // An export can take long, and what's at OUT may have changed meanwhile.
+  output.check(out)
   io.save(out, exported.file)
   io.write_stdout(report.text(exported, held_out))
-}
-
-fn check_is_replaceable(out: Path) {
-  stat = io.stat(out) else return
-  if io.is_same_file(out, nowhere()) { return }
-
-  // Reading a pipe or a terminal would wait.
-  if stat.kind is :folder { fail io.error(out, :is_folder) }
-  if stat.kind is not :file { fail io.error(out, :not_file) }
-
-  var start = [u8(0); binary_format.header_size]
-  size = io.open(out).read_at(0, edit start)
-  if size > 0 and binary_format.version_in(start[..size]) is none { fail Occupied { path: out } }
 }
 
 fn measure_held_out(path: Path, original: Model, compact: Model) -> Holdout {
