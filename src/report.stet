@@ -14,6 +14,7 @@ pub fn text(exported: Export, held_out: Holdout? = none) -> Text {
   var out = ""
   for index, tree in exported.model.trees {
     for at, node in tree.nodes {
+      // The report already names the earlier trees' full nodes, and this tree's so far.
       invariant every done in 0..index {
         names_full_nodes(out, done, exported.model.trees[done].nodes)
       }

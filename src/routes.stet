@@ -259,8 +259,10 @@ fn descend(
 
   var places = [u32(0); lanes]
   for level in 0..depth {
-    // The gaps only narrow, and each sample has narrowed those on its way so far.
+    // The gaps only narrow.
     invariant are_tight(steps, nodes, walk.seen) and are_within(steps, old steps)
+
+    // Each sample has narrowed those on its way so far.
     invariant every i in 0..lanes { has_come_to(places[i], steps, nodes, group[i]) }
 
     // The levels that are left are enough to bring each sample to its leaf.
@@ -268,9 +270,13 @@ fn descend(
 
     var moved = u32(0)
     for lane in 0..lanes {
-      // The same holds within a level, where the lanes that are done are one level further down.
+      // Within a level too, the gaps only narrow.
       invariant are_tight(steps, nodes, walk.seen) and are_within(steps, old steps)
+
+      // One lane's move undoes nothing that the others have done.
       invariant every i in 0..lanes { has_come_to(places[i], steps, nodes, group[i]) }
+
+      // Each lane still has levels enough, and those that are done are one level further down.
       invariant every i in 0..lanes { height(nodes, places[i]) <= depth - level }
       invariant every i in 0..lane { height(nodes, places[i]) < depth - level }
       invariant if moved == 0 {
