@@ -1,6 +1,5 @@
 // Builds valid models and samples, from the plain values that a test generates or at random.
 
-import arrays
 import half { F16 }
 import random
 import ./halves
@@ -89,6 +88,10 @@ pub fn random_case(seed: Int, low: F64, spread: F64) -> (Model, List<[F64; 3]>) 
     number: low + spread * rng.float(),
   })
 
-  values = List.filled_by(700, _ => arrays.map([low; 3], least => least + spread * rng.float()))
+  var values = List.filled(700, [low; 3])
+  for edit row in values {
+    for edit value in row { value += spread * rng.float() }
+  }
+
   (model(sketches, x => :full(Full(x))), values)
 }
